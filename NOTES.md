@@ -1,0 +1,15 @@
+# Notes
+
+## Open questions about the spec
+- **Should the rest of an erased sector be kept?** Taken as no: a byte that shares a sector with a piece, and that no piece writes, ends up as 0xFF.
+- **Does a board that no piece names make the update wrong?** Taken as no: it's in the update, with nothing to erase or write.
+- **Should overlapping pieces be merged?** Taken as no, since a board receives "exactly the segments meant for it". A bootloader for flash that can't be programmed twice has to skip the bytes that it has already written.
+
+## Rules that must always hold
+1. An update never erases a sector that holds a protected byte, so my factory calibration survives.
+2. Two pieces for one board never put different bytes at one address.
+3. Each board gets exactly the pieces that I meant for it, at the addresses that I gave.
+4. The erase plan lists every sector that's written to, once, and no other.
+5. The memory image has my pieces where I put them, 0xFF in the rest of the erased sectors, and the old contents everywhere else.
+6. An update file reads back as the update that I built, and a damaged one is refused.
+7. A command that's refused, or fails, leaves my files as they were.
