@@ -1,0 +1,16 @@
+// Small values that the tests of several modules share.
+import ./board { Board, Protected, Region }
+import ./span { Span }
+
+pub fn span(start: Int, end: Int) -> Span { Span { start, end } }
+
+pub fn region(start: Int, count: Int, sector_size: Int) -> Region {
+  Region { span: span(start, start + count * sector_size), sector_size }
+}
+
+// Has the sectors 16..20, 20..24, 24..32, 32..48 and, after a gap, 64..70 and 70..76. Byte 23 is
+// protected.
+pub fn small_board() -> Board {
+  regions: List<Region> = [region(16, 2, 4), region(24, 1, 8), region(32, 1, 16), region(64, 2, 6)]
+  Board.new("small", regions, [Protected { name: "trim", span: span(23, 24) }])
+}

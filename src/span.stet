@@ -1,0 +1,40 @@
+// Addresses, and runs of them, in a board's 32-bit address space.
+
+pub const address_count = 1 << 32
+
+pub type Address = Int where 0 <= it < address_count
+
+// The addresses from `start` up to `end`, which is left out. There is always at least one.
+pub data Span { start: Int, end: Int } where 0 <= start < end <= address_count
+
+// Returns none if `size` isn't positive, or the bytes would run past the last address.
+pub fn Span.sized(start: Address, size: Int) -> Span? {
+  claim (result is not none) == (0 < size <= address_count - start)
+  claim if result is some(span) { span.start == start and span.end == start + size }
+
+  if 0 < size <= address_count - start { Span { start, end: start + size } } else { none }
+}
+
+pub fn Span.size(self) -> Int { @end - @start }
+
+pub fn Span.has(self, address: Int) -> Bool { @start <= address < @end }
+
+pub fn Span.overlaps(self, other: Span) -> Bool {
+  claim result == any address in @start..@end { other.start <= address < other.end }
+
+  prove if @start < other.end and other.start < @end { other.has(max(@start, other.start)) }
+  @start < other.end and other.start < @end
+}
+
+pub fn address_text(address: Int) -> Text { "0x{address.hex(8)}" }
+
+// Shows the first and the last address, as a data sheet does.
+pub Span is Shown {
+  fn text(self) -> Text { "{address_text(@start)}-{address_text(@end - 1)}" }
+}
+
+test "a span ends at the last address, at the latest" {
+  expect Span.sized(0xffff_ff00, 256) is some(span) and "{span}" == "0xffffff00-0xffffffff"
+  expect Span.sized(0xffff_ff00, 257) is none
+  expect Span.sized(16, 0) is none
+}
