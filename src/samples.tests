@@ -1,11 +1,16 @@
 // Small values that the tests of several modules share.
 import ./board { Board, Protected, Region }
+import ./segment { Segment }
 import ./span { Span }
 
 pub fn span(start: Int, end: Int) -> Span { Span { start, end } }
 
 pub fn region(start: Int, count: Int, sector_size: Int) -> Region {
   Region { span: span(start, start + count * sector_size), sector_size }
+}
+
+pub fn segment_at(address: Int, text: Str) -> Segment {
+  Segment { address, payload: Frozen.of(copy text.bytes) }
 }
 
 // Has the sectors 16..20, 20..24, 24..32, 32..48 and, after a gap, 64..70 and 70..76. Byte 23 is

@@ -1,0 +1,86 @@
+// Bytes that go at an address, and the rule for when two such segments may overlap.
+import ./span { Address, Span, address_count }
+
+// Copying one doesn't copy the bytes, so many boards can share it.
+pub type Payload = Frozen<List<u8>>
+
+pub data Segment { address: Address, payload: Payload }
+  where 0 < payload.size <= address_count - address
+
+// Returns none if the payload is empty, or would run past the last address.
+pub fn Segment.of(address: Address, payload: Payload) -> Segment? {
+  claim (result is not none) == (0 < payload.size <= address_count - address)
+  claim if result is some(segment) { segment.address == address and segment.payload == payload }
+
+  if 0 < payload.size <= address_count - address { Segment { address, payload } } else { none }
+}
+
+pub fn Segment.end(self) -> Int { @address + @payload.size }
+
+pub fn Segment.span(self) -> Span { Span { start: @address, end: @end() } }
+
+pub spec fn Segment.writes(self, address: Int) -> Bool {
+  @address <= address < @address + @payload.size
+}
+
+pub spec fn are_in_order(segments: [Segment]) -> Bool {
+  every j in 0..segments.size {
+    every i in 0..j { segments[i].address <= segments[j].address }
+  }
+}
+
+pub spec fn agree_at(a: Segment, b: Segment, address: Int) -> Bool {
+  if a.writes(address) and b.writes(address) {
+    a.payload[address - a.address] == b.payload[address - b.address]
+  }
+}
+
+pub spec fn all_agree(segments: [Segment]) -> Bool {
+  every a in segments {
+    every b in segments {
+      every address in 0..address_count { agree_at(a, b, address) }
+    }
+  }
+}
+
+// Returns an address at which two of the segments have different bytes, if there is one.
+pub fn find_conflict(segments: [Segment]) -> Address? {
+  proved require are_in_order(segments)
+  claim (result is none) == all_agree(segments)
+  claim if result is some(address) {
+    any a in segments {
+      any b in segments { not agree_at(a, b, address) }
+    }
+  }
+
+  if segments.is_empty() { return none }
+
+  // Whatever a segment shares with an earlier one, it also shares with the earlier one that reaches
+  // furthest. So one comparison for each segment is enough.
+  var furthest = 0
+  for i in 1..segments.size {
+    invariant 0 <= furthest < i
+    invariant every earlier in segments[..i] { earlier.end() <= segments[furthest].end() }
+    invariant all_agree(segments[..i])
+
+    if first_difference(segments[furthest], segments[i]) is some(address) { return address }
+    if segments[i].end() > segments[furthest].end() { furthest = i }
+  }
+
+  none
+}
+
+fn first_difference(a: Segment, b: Segment) -> Address? {
+  claim if result is some(address) { not agree_at(a, b, address) }
+  claim if result is none {
+    every address in 0..address_count { agree_at(a, b, address) }
+  }
+
+  for address in max(a.address, b.address)..min(a.end(), b.end()) {
+    invariant every earlier in 0..address { agree_at(a, b, earlier) }
+
+    if a.payload[address - a.address] != b.payload[address - b.address] { return address }
+  }
+
+  none
+}
