@@ -131,7 +131,7 @@ fn region_at(regions: [Region], address: Address) -> Region? {
 }
 
 // Returns the first address of `span` that isn't in flash.
-fn first_gap(regions: [Region], span: Span) -> Address? {
+pub fn first_gap(regions: [Region], span: Span) -> Address? {
   proved require are_ascending(regions)
   claim (result is none) == is_all_flash(regions, span)
   claim if result is some(address) { span.has(address) and not is_flash(regions, address) }
