@@ -1,0 +1,101 @@
+// One board's share of an update. A Target that breaks a rule can't be made, whether it comes from
+// pieces or from a file.
+import ./board { Board, Protected, first_gap }
+import ./erasing { are_apart, fit_in_flash, must_erase }
+import ./segment { Segment, all_agree, are_in_order, find_conflict }
+import ./span { Address, Span, address_text }
+
+pub type Target { pub readonly board: Board, pub readonly segments: List<Segment> }
+  claim are_in_order(@segments)
+  claim is_safe(@board, @segments)
+
+pub spec fn is_safe(board: Board, segments: [Segment]) -> Bool {
+  fit_in_flash(board, segments) and all_agree(segments) and spare_protected(board, segments)
+}
+
+pub spec fn spare_protected(board: Board, segments: [Segment]) -> Bool {
+  every area in board.protected {
+    every sector: Span {
+      if must_erase(board, segments, sector) {
+        sector.end <= area.span.start or area.span.end <= sector.start
+      }
+    }
+  }
+}
+
+pub type Hazard =
+  | outside_flash(Address)
+  | conflict(Address)
+  | erases_protected(sector: Span, area: Protected)
+
+pub data Refusal { board: Text, hazard: Hazard }
+
+pub Refusal is Shown {
+  fn text(self) -> Text {
+    reason = match @hazard {
+      :outside_flash(address) => "{address_text(address)} isn't in any sector"
+      :conflict(address) => "pieces disagree about the byte at {address_text(address)}"
+      :erases_protected(sector, area) =>
+        "erasing sector {sector} would destroy {area.name} at {area.span}"
+    }
+
+    "board {@board}: {reason}"
+  }
+}
+
+pub fn Target.new(board: Board, segments: [Segment]) -> Target {
+  proved require are_in_order(segments)
+  claim succeeds == is_safe(board, segments)
+  claim if succeeds { result.board == board and result.segments == segments }
+
+  if find_hazard(board, segments) is some(hazard) { fail Refusal { board: board.name, hazard } }
+  Target { board, segments }
+}
+
+fn find_hazard(board: Board, segments: [Segment]) -> Hazard? {
+  proved require are_in_order(segments)
+  claim (result is none) == is_safe(board, segments)
+
+  for segment in segments {
+    if first_gap(board.regions, segment.span()) is some(address) { return :outside_flash(address) }
+  }
+
+  if find_conflict(segments) is some(address) { return :conflict(address) }
+
+  erased = erasing.plan(board, segments)
+  for area in board.protected {
+    if erasing.first_overlapping(erased, area.span) is some(sector) {
+      return :erases_protected(sector, area)
+    }
+  }
+
+  none
+}
+
+// Returns the sectors to erase, in order of address.
+pub fn Target.erase_plan(self) -> List<Span> {
+  claim every sector: Span { result.has(sector) == must_erase(@board, @segments, sector) }
+  claim are_apart(result)
+
+  // Whatever the rules say, calibration is never erased, and no byte is written over old contents.
+  claim every area in @board.protected {
+    every address in area.span.start..area.span.end {
+      not result.any(sector => sector.has(address))
+    }
+  }
+
+  claim every segment in @segments {
+    every address in segment.address..segment.end() { result.any(sector => sector.has(address)) }
+  }
+
+  sectors = erasing.plan(@board, @segments)
+
+  // The sector that holds a written byte is one that has to be erased.
+  prove every segment in @segments {
+    every address in segment.address..segment.end() {
+      @board.sector_at(address) is some(sector) and sectors.has(sector)
+    }
+  }
+
+  sectors
+}
