@@ -2,6 +2,7 @@
 import ./board { Board, Protected, Region }
 import ./segment { Segment }
 import ./span { Span }
+import ./update { Piece }
 
 pub fn span(start: Int, end: Int) -> Span { Span { start, end } }
 
@@ -11,6 +12,15 @@ pub fn region(start: Int, count: Int, sector_size: Int) -> Region {
 
 pub fn segment_at(address: Int, text: Str) -> Segment {
   Segment { address, payload: Frozen.of(copy text.bytes) }
+}
+
+// The piece is named by its own text.
+pub fn piece(address: Int, text: Str, boards: Str) -> Piece {
+  Piece {
+    name: text,
+    segment: segment_at(address, text),
+    boards: boards.split(',').map(name => copy name),
+  }
 }
 
 // Has the sectors 16..20, 20..24, 24..32, 32..48 and, after a gap, 64..70 and 70..76. Byte 23 is
