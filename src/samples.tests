@@ -1,6 +1,6 @@
 // Small values that the tests of several modules share.
 import ./board { Board, Protected, Region }
-import ./segment { Segment }
+import ./segment { Payload, Segment }
 import ./span { Span }
 import ./update { Piece }
 
@@ -11,7 +11,7 @@ pub fn region(start: Int, count: Int, sector_size: Int) -> Region {
 }
 
 pub fn segment_at(address: Int, text: Str) -> Segment {
-  Segment { address, payload: Frozen.of(copy text.bytes) }
+  Segment { address, payload: Payload.of(copy text.bytes) }
 }
 
 // The piece is named by its own text.

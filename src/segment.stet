@@ -2,25 +2,29 @@
 import ./span { Address, Span, address_count }
 
 // Copying one doesn't copy the bytes, so many boards can share it.
-pub type Payload = Frozen<List<u8>>
+pub data Payload { bytes: Frozen<List<u8>> }
+
+pub fn Payload.of(take bytes: List<u8>) -> Payload { Payload { bytes: Frozen.of(bytes) } }
+
+pub fn Payload.size(self) -> Size { @bytes.size }
 
 pub data Segment { address: Address, payload: Payload }
-  where 0 < payload.size <= address_count - address
+  where 0 < payload.size() <= address_count - address
 
 // Returns none if the payload is empty, or would run past the last address.
 pub fn Segment.of(address: Address, payload: Payload) -> Segment? {
-  claim (result is not none) == (0 < payload.size <= address_count - address)
+  claim (result is not none) == (0 < payload.size() <= address_count - address)
   claim if result is some(segment) { segment.address == address and segment.payload == payload }
 
-  if 0 < payload.size <= address_count - address { Segment { address, payload } } else { none }
+  if 0 < payload.size() <= address_count - address { Segment { address, payload } } else { none }
 }
 
-pub fn Segment.end(self) -> Int { @address + @payload.size }
+pub fn Segment.end(self) -> Int { @address + @payload.size() }
 
 pub fn Segment.span(self) -> Span { Span { start: @address, end: @end() } }
 
 pub spec fn Segment.writes(self, address: Int) -> Bool {
-  @address <= address < @address + @payload.size
+  @address <= address < @address + @payload.size()
 }
 
 pub spec fn are_in_order(segments: [Segment]) -> Bool {
@@ -31,7 +35,7 @@ pub spec fn are_in_order(segments: [Segment]) -> Bool {
 
 pub spec fn agree_at(a: Segment, b: Segment, address: Int) -> Bool {
   if a.writes(address) and b.writes(address) {
-    a.payload[address - a.address] == b.payload[address - b.address]
+    a.payload.bytes[address - a.address] == b.payload.bytes[address - b.address]
   }
 }
 
@@ -79,7 +83,9 @@ fn first_difference(a: Segment, b: Segment) -> Address? {
   for address in max(a.address, b.address)..min(a.end(), b.end()) {
     invariant every earlier in 0..address { agree_at(a, b, earlier) }
 
-    if a.payload[address - a.address] != b.payload[address - b.address] { return address }
+    if a.payload.bytes[address - a.address] != b.payload.bytes[address - b.address] {
+      return address
+    }
   }
 
   none

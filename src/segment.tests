@@ -1,9 +1,9 @@
 import ./samples { segment_at }
 
 test "a segment has at least one byte, and ends at the last address at the latest" {
-  expect Segment.of(0xffff_fffe, Frozen.of(copy "ab".bytes)) is not none
-  expect Segment.of(0xffff_ffff, Frozen.of(copy "ab".bytes)) is none
-  expect Segment.of(0, Frozen.of(List<u8>())) is none
+  expect Segment.of(0xffff_fffe, Payload.of(copy "ab".bytes)) is not none
+  expect Segment.of(0xffff_ffff, Payload.of(copy "ab".bytes)) is none
+  expect Segment.of(0, Payload.of(List<u8>())) is none
 }
 
 test "segments may touch, or overlap where their bytes agree" {

@@ -4,7 +4,7 @@ import ./update { assemble }
 
 fn row(address: Int, payload_number: Int) -> Row { Row { address, payload_number } }
 
-fn payloads(texts: [Str]) -> List<Payload> { texts.map(text => Frozen.of(copy text.bytes)) }
+fn payloads(texts: [Str]) -> List<Payload> { texts.map(text => Payload.of(copy text.bytes)) }
 
 test "equal bytes are stored once, whatever their address and board" {
   update = assemble(
