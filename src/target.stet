@@ -28,6 +28,14 @@ pub type Hazard =
   | conflict(Address)
   | erases_protected(sector: Span, area: Protected)
 
+// The addresses that it's dangerous to write to.
+pub fn Hazard.place(self) -> Span {
+  match self {
+    :outside_flash(address) | :conflict(address) => Span { start: address, end: address + 1 }
+    :erases_protected(sector, _) => sector
+  }
+}
+
 pub data Refusal { board: Text, hazard: Hazard }
 
 pub Refusal is Shown {

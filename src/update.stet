@@ -1,7 +1,7 @@
 // An update for several boards, and how it's assembled from pieces.
 import ./board { Board }
 import ./segment { Segment }
-import ./target { Target, is_safe }
+import ./target { Refusal, Target, is_safe }
 
 // A segment, and the boards that it's meant for. `name` is only for messages.
 pub data Piece { name: Text, segment: Segment, boards: List<Text> }
@@ -117,4 +117,12 @@ fn target_for(board: Board, pieces: [Piece]) -> Target {
 
   segments.sort_by(segment => segment.address)
   Target.new(board, segments)
+}
+
+// Returns the names of the pieces that a refusal is about.
+pub fn culprits(pieces: [Piece], refusal: Refusal) -> List<Text> {
+  place = refusal.hazard.place()
+  pieces
+    .filter(piece => piece.boards.has(refusal.board) and piece.segment.span().overlaps(place))
+    .map(piece => piece.name)
 }
