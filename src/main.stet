@@ -5,15 +5,18 @@ import system
 import ./board { Board }
 import ./board_file
 import ./numbers
+import ./report
 import ./segment { Payload, Segment }
 import ./span { address_count, address_text }
-import ./target { Refusal }
+import ./target { Refusal, Target }
 import ./update { Piece, UnknownBoard, Update }
-import ./update_file
+import ./update_file { Loaded }
 
 // Builds one firmware update for several boards, and shows what it would do to each.
 type Command =
   | build(boards: cli.File, Build)  // assemble pieces into an update, for the boards in a file
+  | show(update: cli.File)  // check an update, and list its boards, segments and payloads
+  | plan(update: cli.File, board: Text)  // print the sectors that a board has to erase
 
 data Build {
   pieces: List<PieceOption>,  // put FILE at ADDRESS on BOARDS, such as rev-a,rev-b
@@ -48,6 +51,8 @@ fn main() -> u8 {
 fn run(command: Command) {
   match command {
     :build(boards, options) => build(boards, options.pieces, options.out.path())
+    :show(file) => print(report.contents(read_update(file).tables))
+    :plan(file, board) => print(report.plan(read_target(file, board)))
   }
 }
 
@@ -105,7 +110,26 @@ fn read_piece(file: cli.File, address_word: Str, board_names: Str) -> Piece {
   Piece { name, segment, boards: board_names.split(',').map(each => copy each) }
 }
 
+fn read_update(file: cli.File) -> Loaded {
+  bytes = io.read(file.path()) catch e { fail bad_input(e.unquoted()) }
+  update_file.decode(bytes) catch damage {
+    fail Stop { outcome: :refused, message: "refused: {file.text()}: {damage}" }
+  }
+}
+
+fn read_target(file: cli.File, board: Str) -> Target {
+  whole = read_update(file).update
+  whole.target_named(board)
+    else fail no_such_board(file.text(), board, whole.targets.map(target => target.board.name))
+}
+
 // ## Writing
+
+fn print(text: Str) {
+  io.with_stdout(add => add(text)) catch e {
+    fail Stop { outcome: :output_lost, message: "the output is incomplete: {e.unquoted()}" }
+  }
+}
 
 fn protect_input(input: cli.File, out: Path) {
   is_same = io.is_same_file(input.path(), out) catch e { fail bad_input(e.unquoted()) }

@@ -1,6 +1,6 @@
 // These tests run the real main on a simulated machine.
 import server/scenarios {
-  CommandResult, check_all_or_nothing, read_file, read_file_bytes, run_command,
+  CommandResult, check_all_or_nothing, read_file, read_file_bytes, run_command, write_file,
 }
 
 const boards_text = """
@@ -103,4 +103,79 @@ test "an update that can't be saved is reported" with scenarios {
 
 test "whatever fails, the update is the old one or the new one" with scenarios {
   with_tool(() => check_all_or_nothing(build_both))
+}
+
+fn expect_output(arguments: Str, lines: Str) {
+  expect run_command(arguments) == CommandResult { stdout: "{lines}\n" }
+}
+
+test "show lists the maps, the segment table and the shared payloads" with scenarios {
+  with_tool(() => {
+    expect run_command(build_both) == CommandResult {}
+    expect_output(
+      "show u",
+      """
+        BOARD  FLASH                  SECTORS  SECTOR SIZE
+        rev-a  0x00000100-0x00000107        2            4
+        rev-a  0x00000108-0x0000010f        1            8
+        rev-b  0x00000100-0x0000010f        2            8
+        rev-b  0x00000900-0x00000903        1            4
+
+        BOARD  PROTECTED              BYTES  NAME
+        rev-a  0x00000107-0x00000107      1  trim
+
+        BOARD  SEGMENT                BYTES  PAYLOAD
+        rev-a  0x00000100-0x00000103      4        0
+        rev-a  0x0000010a-0x0000010c      3        1
+        rev-b  0x0000010a-0x0000010c      3        1
+        rev-b  0x00000900-0x00000903      4        0
+
+        PAYLOAD  BYTES  CRC-32
+              0      4  70784370
+              1      3  c96e70cf
+        """,
+    )
+  })
+}
+
+test "plan prints one board's erases and writes" with scenarios {
+  with_tool(() => {
+    expect run_command(build_both) == CommandResult {}
+    expect_output(
+      "plan u rev-a",
+      """
+        erase  0x00000100-0x00000103           4
+        erase  0x00000108-0x0000010f           8
+        write  0x00000100-0x00000103           4
+        write  0x0000010a-0x0000010c           3
+        keep   0x00000107-0x00000107           1  trim
+        rev-a erases 2 sectors (12 bytes) and writes 2 segments (7 bytes)
+        """,
+    )
+    expect run_command("plan u rev")
+      == stopped(2, "u: no board is named \"rev\": the boards are rev-a, rev-b")
+  })
+}
+
+test "a board with no pieces has nothing to do" with scenarios {
+  with_tool(() => {
+    expect run_command("build boards -p app 0x100 rev-a -o u") == CommandResult {}
+    expect_output(
+      "plan u rev-b",
+      "rev-b erases 0 sectors (0 bytes) and writes 0 segments (0 bytes)",
+    )
+  })
+}
+
+test "a file that isn't a whole update is refused" with scenarios {
+  with_tool(() => {
+    command = each("show u", "plan u rev-a")
+    expect run_command(command) == stopped(1, "refused: u: it isn't an update file")
+
+    expect run_command(build_both) == CommandResult {}
+    file = read_file_bytes("u") else panic("the update was saved")
+    write_file("u", file[..file.size - 1])
+    expect run_command(command)
+      == stopped(1, "refused: u: it doesn't match its checksum, so it's damaged or incomplete")
+  })
 }
