@@ -1,0 +1,148 @@
+// What a board's flash holds after an update. An image has the board's regions one after another,
+// without the gaps between them, which can be gigabytes wide.
+import ./board { Region }
+import ./erasing { must_erase }
+import ./segment { Segment, all_agree }
+import ./span { Span }
+import ./target { Target }
+
+pub const erased_byte: u8 = 0xff
+
+// The size of an image of these regions, and so the offset at which the next one starts.
+pub fn size_of(regions: [Region]) -> Int {
+  claim result == exact_size_of(regions)
+
+  regions.sum(region => region.span.size())
+}
+
+pub spec fn exact_size_of(regions: [Region]) -> Int {
+  regions.sum(region => region.span.end - region.span.start)
+}
+
+pub spec fn offset_of(regions: [Region], index: Int, address: Int) -> Int {
+  exact_size_of(regions[..index]) + address - regions[index].span.start
+}
+
+pub spec fn is_written(segments: [Segment], address: Int) -> Bool {
+  any segment in segments { segment.writes(address) }
+}
+
+pub spec fn is_erased(target: Target, address: Int) -> Bool {
+  any sector: Span {
+    must_erase(target.board, target.segments, sector) and sector.has(address)
+  }
+}
+
+// Says whether the update turns the byte `before` at this address into `after`.
+pub spec fn becomes(target: Target, address: Int, before: u8, after: u8) -> Bool {
+  if is_written(target.segments, address) {
+    has_written_byte(target.segments, address, after)
+  } else if is_erased(target, address) {
+    after == 0xff
+  } else {
+    after == before
+  }
+}
+
+pub spec fn has_written_byte(segments: [Segment], address: Int, byte: u8) -> Bool {
+  every segment in segments {
+    if segment.writes(address) { byte == segment.payload.bytes[address - segment.address] }
+  }
+}
+
+pub fn apply(target: Target, edit image: [u8]) {
+  require image.size == size_of(target.board.regions)
+
+  spec regions = target.board.regions
+  claim every i, region in regions {
+    every address in region.span.start..region.span.end {
+      becomes(
+        target,
+        address,
+        (old image)[offset_of(regions, i, address)],
+        image[offset_of(regions, i, address)],
+      )
+    }
+  }
+
+  // Calibration comes through unchanged.
+  claim every i, region in regions {
+    every address in region.span.start..region.span.end {
+      if target.board.protected.any(area => area.span.has(address)) {
+        image[offset_of(regions, i, address)] == (old image)[offset_of(regions, i, address)]
+      }
+    }
+  }
+
+  sectors = target.erase_plan()
+  var offset = 0
+  for done, region in target.board.regions {
+    invariant offset == exact_size_of(regions[..done])
+    invariant every at in offset..image.size { image[at] == (old image)[at] }
+    invariant every i in 0..done {
+      every address in regions[i].span.start..regions[i].span.end {
+        0 <= offset_of(regions, i, address) < offset
+          and becomes(
+            target,
+            address,
+            (old image)[offset_of(regions, i, address)],
+            image[offset_of(regions, i, address)],
+          )
+      }
+    }
+
+    end = offset + region.span.size()
+    erase(sectors, region.span, edit image[offset..end])
+    write(target.segments, region.span, edit image[offset..end])
+    offset = end
+  }
+}
+
+// `bytes` holds the addresses of `window`, here and in `write`.
+fn erase(sectors: [Span], window: Span, edit bytes: [u8]) {
+  require bytes.size == window.size()
+  claim every at in 0..bytes.size {
+    bytes[at]
+      == if sectors.any(sector => sector.has(window.start + at)) { 0xff } else { (old bytes)[at] }
+  }
+
+  for i, sector in sectors {
+    invariant every at in 0..bytes.size {
+      bytes[at]
+        == if sectors[..i].any(each => each.has(window.start + at)) {
+          0xff
+        } else {
+          (old bytes)[at]
+        }
+    }
+
+    start = max(sector.start, window.start)
+    end = min(sector.end, window.end)
+    if start < end {
+      bytes[start - window.start..end - window.start].fill(erased_byte)
+    }
+  }
+}
+
+fn write(segments: [Segment], window: Span, edit bytes: [u8]) {
+  require bytes.size == window.size()
+  proved require all_agree(segments)
+  claim every at in 0..bytes.size {
+    has_written_byte(segments, window.start + at, bytes[at])
+      and (is_written(segments, window.start + at) or bytes[at] == (old bytes)[at])
+  }
+
+  for i, segment in segments {
+    invariant every at in 0..bytes.size {
+      has_written_byte(segments[..i], window.start + at, bytes[at])
+        and (is_written(segments[..i], window.start + at) or bytes[at] == (old bytes)[at])
+    }
+
+    start = max(segment.address, window.start)
+    end = min(segment.end(), window.end)
+    if start < end {
+      part = segment.payload.bytes[start - segment.address..end - segment.address]
+      bytes[start - window.start..end - window.start].copy_from(part)
+    }
+  }
+}
