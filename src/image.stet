@@ -1,12 +1,12 @@
 // What a board's flash holds after an update. An image has the board's regions one after another,
 // without the gaps between them, which can be gigabytes wide.
-import ./board { Region }
+import ./board { Board, Region }
 import ./erasing { must_erase }
 import ./segment { Segment, all_agree }
 import ./span { Span }
 import ./target { Target }
 
-pub const erased_byte: u8 = 0xff
+const erased_byte: u8 = 0xff
 
 // The size of an image of these regions, and so the offset at which the next one starts.
 pub fn size_of(regions: [Region]) -> Int {
@@ -14,6 +14,8 @@ pub fn size_of(regions: [Region]) -> Int {
 
   regions.sum(region => region.span.size())
 }
+
+pub fn blank(board: Board) -> List<u8> { List.filled(size_of(board.regions), erased_byte) }
 
 pub spec fn exact_size_of(regions: [Region]) -> Int {
   regions.sum(region => region.span.end - region.span.start)

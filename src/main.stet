@@ -4,6 +4,7 @@ import io
 import system
 import ./board { Board }
 import ./board_file
+import ./image
 import ./numbers
 import ./report
 import ./segment { Payload, Segment }
@@ -17,6 +18,7 @@ type Command =
   | build(boards: cli.File, Build)  // assemble pieces into an update, for the boards in a file
   | show(update: cli.File)  // check an update, and list its boards, segments and payloads
   | plan(update: cli.File, board: Text)  // print the sectors that a board has to erase
+  | apply(update: cli.File, board: Text, Apply)  // write the flash image that the update leaves
 
 data Build {
   pieces: List<PieceOption>,  // put FILE at ADDRESS on BOARDS, such as rev-a,rev-b
@@ -25,11 +27,18 @@ data Build {
 
 type PieceOption = (cli.File, Text, Text)
 
+data Apply {
+  before: cli.File?,  // an image of the flash before the update, if it isn't blank
+  out: cli.File,      // where to write the image
+}
+
 Command is cli.Cli
 
 Build is cli.Cli {
   pieces as "-p --piece FILE ADDRESS BOARDS", out as "-o --out UPDATE"
 }
+
+Apply is cli.Cli { before as "-b --before IMAGE", out as "-o --out IMAGE" }
 
 table Outcome | exit_code: u8 {
   refused     | 1
@@ -53,6 +62,7 @@ fn run(command: Command) {
     :build(boards, options) => build(boards, options.pieces, options.out.path())
     :show(file) => print(report.contents(read_update(file).tables))
     :plan(file, board) => print(report.plan(read_target(file, board)))
+    :apply(file, board, options) => apply(file, board, options.before, options.out.path())
   }
 }
 
@@ -65,6 +75,21 @@ fn build(boards_file: cli.File, piece_options: [PieceOption], out: Path) {
   boards = read_boards(boards_file)
   pieces = piece_options.map(((file, address, names)) => read_piece(file, address, names))
   save(out, update_file.encode(assemble(boards, pieces)))
+}
+
+fn apply(file: cli.File, board: Str, before: cli.File?, out: Path) {
+  protect_input(file, out)
+  if before is some(dump) { protect_input(dump, out) }
+
+  target = read_target(file, board)
+  var flash = if before is some(dump) {
+    read_image(dump, target.board)
+  } else {
+    image.blank(target.board)
+  }
+
+  image.apply(target, edit flash)
+  save(out, flash)
 }
 
 fn assemble(boards: [Board], pieces: [Piece]) -> Update {
@@ -121,6 +146,18 @@ fn read_target(file: cli.File, board: Str) -> Target {
   whole = read_update(file).update
   whole.target_named(board)
     else fail no_such_board(file.text(), board, whole.targets.map(target => target.board.name))
+}
+
+fn read_image(file: cli.File, board: Board) -> List<u8> {
+  size = image.size_of(board.regions)
+  wrong_size =
+    bad_input("{file.text()}: an image of {board.name} has to be {size.with_noun("byte", "bytes")}")
+  bytes = io.read(file.path(), max_bytes: size) catch e {
+    fail if e.reason is :too_large { wrong_size } else { bad_input(e.unquoted()) }
+  }
+
+  if bytes.size != size { fail wrong_size }
+  bytes
 }
 
 // ## Writing

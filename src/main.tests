@@ -115,11 +115,11 @@ test "show lists the maps, the segment table and the shared payloads" with scena
     expect_output(
       "show u",
       """
-        BOARD  FLASH                  SECTORS  SECTOR SIZE
-        rev-a  0x00000100-0x00000107        2            4
-        rev-a  0x00000108-0x0000010f        1            8
-        rev-b  0x00000100-0x0000010f        2            8
-        rev-b  0x00000900-0x00000903        1            4
+        BOARD  FLASH                  SECTORS  SECTOR SIZE  IMAGE OFFSET
+        rev-a  0x00000100-0x00000107        2            4  0x00000000
+        rev-a  0x00000108-0x0000010f        1            8  0x00000008
+        rev-b  0x00000100-0x0000010f        2            8  0x00000000
+        rev-b  0x00000900-0x00000903        1            4  0x00000010
 
         BOARD  PROTECTED              BYTES  NAME
         rev-a  0x00000107-0x00000107      1  trim
@@ -169,7 +169,7 @@ test "a board with no pieces has nothing to do" with scenarios {
 
 test "a file that isn't a whole update is refused" with scenarios {
   with_tool(() => {
-    command = each("show u", "plan u rev-a")
+    command = each("show u", "plan u rev-a", "apply u rev-a -o image")
     expect run_command(command) == stopped(1, "refused: u: it isn't an update file")
 
     expect run_command(build_both) == CommandResult {}
@@ -177,5 +177,48 @@ test "a file that isn't a whole update is refused" with scenarios {
     write_file("u", file[..file.size - 1])
     expect run_command(command)
       == stopped(1, "refused: u: it doesn't match its checksum, so it's damaged or incomplete")
+  })
+}
+
+// Erased bytes are shown as underscores.
+fn picture_of(name: Str) -> Text {
+  bytes = read_file_bytes(name) else panic("the image was saved")
+  bytes.map(byte => if byte == 0xff { u8('_') } else { byte }).utf8_lossy()
+}
+
+test "apply starts from blank flash, or from the image that it's given" with scenarios {
+  with_tool(() => {
+    expect run_command(build_both) == CommandResult {}
+    expect run_command("apply u rev-b -o image") == CommandResult {}
+    expect picture_of("image") == "__________app___BOOT"
+
+    write_file("dump", "0123456789abcdef")
+    expect run_command("apply u rev-a --before dump -o image") == CommandResult {}
+    expect picture_of("image") == "BOOT4567__app___"
+  })
+}
+
+test "an earlier image has to be the size of the board's flash" with scenarios {
+  with_tool(() => {
+    expect run_command(build_both) == CommandResult {}
+    write_file("dump", "x".repeat(each(0, 15, 17)))
+    expect run_command("apply u rev-a --before dump -o image")
+      == stopped(2, "dump: an image of rev-a has to be 16 bytes")
+    expect read_file_bytes("image") is none
+  })
+}
+
+test "apply doesn't overwrite an input" with scenarios {
+  with_tool(() => {
+    input = each("u", "boot")
+    expect run_command("apply u rev-a --before boot -o {input}")
+      == stopped(2, "{input}: --out would overwrite this input")
+  })
+}
+
+test "whatever fails, the image is the old one or the new one" with scenarios {
+  with_tool(() => {
+    expect run_command(build_both) == CommandResult {}
+    check_all_or_nothing("apply u rev-a -o empty")
   })
 }

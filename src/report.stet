@@ -1,7 +1,7 @@
 // The text that `show` and `plan` print.
 import crc
 import unicode
-import ./span { Span }
+import ./span { Span, address_text }
 import ./tables { Tables }
 import ./target { Target }
 
@@ -34,11 +34,19 @@ pub fn contents(tables: Tables) -> Text {
 }
 
 fn flash_table(tables: Tables) -> Text {
-  var rows: List<List<Text>> = [["BOARD", "FLASH", "SECTORS", "SECTOR SIZE"]]
+  var rows: List<List<Text>> = [["BOARD", "FLASH", "SECTORS", "SECTOR SIZE", "IMAGE OFFSET"]]
   for entry in tables.entries {
+    var offset = 0
     for region in entry.board.regions {
       count = region.span.size() / region.sector_size
-      rows.push([entry.board.name, "{region.span}", "{count}", "{region.sector_size}"])
+      rows.push([
+        entry.board.name,
+        "{region.span}",
+        "{count}",
+        "{region.sector_size}",
+        address_text(offset),
+      ])
+      offset += region.span.size()
     }
   }
 
