@@ -15,17 +15,17 @@ import ./update_file { Loaded }
 
 // Builds one firmware update for several boards, and shows what it would do to each.
 type Command =
-  | build(boards: cli.File, Build)  // assemble pieces into an update, for the boards in a file
+  | build(board_file: cli.File, Build)  // assemble pieces into an update
   | show(update: cli.File)  // check an update, and list its boards, segments and payloads
   | plan(update: cli.File, board: Text)  // print the sectors that a board has to erase
   | apply(update: cli.File, board: Text, Apply)  // write the flash image that the update leaves
 
 data Build {
-  pieces: List<PieceOption>,  // put FILE at ADDRESS on BOARDS, such as rev-a,rev-b
-  out: cli.File,              // where to write the update
-} where pieces.size > 0, "at least one --piece is needed"
+  pieces: Pieces,  // put FILE at ADDRESS on BOARDS, such as rev-a,rev-b
+  out: cli.File,   // where to write the update
+}
 
-type PieceOption = (cli.File, Text, Text)
+type Pieces = List<(cli.File, Text, Text)> where it.size > 0, "is needed"
 
 data Apply {
   before: cli.File?,  // an image of the flash before the update, if it isn't blank
@@ -59,30 +59,32 @@ fn main() -> u8 {
 
 fn run(command: Command) {
   match command {
-    :build(boards, options) => build(boards, options.pieces, options.out.path())
+    :build(boards, options) => build(boards, options)
     :show(file) => print(report.contents(read_update(file).tables))
     :plan(file, board) => print(report.plan(read_target(file, board)))
-    :apply(file, board, options) => apply(file, board, options.before, options.out.path())
+    :apply(file, board, options) => apply(file, board, options)
   }
 }
 
 // ## Commands
 
-fn build(boards_file: cli.File, piece_options: [PieceOption], out: Path) {
+fn build(boards_file: cli.File, options: Build) {
+  out = options.out.path()
   protect_input(boards_file, out)
-  for (file, _, _) in piece_options { protect_input(file, out) }
+  for (file, _, _) in options.pieces { protect_input(file, out) }
 
   boards = read_boards(boards_file)
-  pieces = piece_options.map(((file, address, names)) => read_piece(file, address, names))
+  pieces = options.pieces.map(((file, address, names)) => read_piece(file, address, names))
   save(out, update_file.encode(assemble(boards, pieces)))
 }
 
-fn apply(file: cli.File, board: Str, before: cli.File?, out: Path) {
+fn apply(file: cli.File, board: Str, options: Apply) {
+  out = options.out.path()
   protect_input(file, out)
-  if before is some(dump) { protect_input(dump, out) }
+  if options.before is some(dump) { protect_input(dump, out) }
 
   target = read_target(file, board)
-  var flash = if before is some(dump) {
+  var flash = if options.before is some(dump) {
     read_image(dump, target.board)
   } else {
     image.blank(target.board)
