@@ -3,6 +3,8 @@ import server/scenarios {
   CommandResult, check_all_or_nothing, read_file, read_file_bytes, run_command, write_file,
 }
 
+import ./model { Chip, Parts, Side }
+
 const boards_text = """
   board rev-a
     sectors 0x100 2 x 4
@@ -222,3 +224,55 @@ test "whatever fails, the image is the old one or the new one" with scenarios {
     check_all_or_nothing("apply u rev-a -o empty")
   })
 }
+
+// Returns the first address and the size from each line of a plan that starts with `verb`.
+fn steps_in(plan: Str, verb: Str) -> List<(Int, Int)> {
+  plan.lines().filter_map(line => {
+    words = line.words().list()
+    if words[0] != verb { return none }
+    (
+      words[1][2..10].parse_digits(16) else panic("no address"),
+      words[2].to_int() else panic("no size"),
+    )
+  })
+}
+
+test "build, plan and apply agree with the model" (left: Chip, right: Chip, parts: Parts)
+    with scenarios {
+  chips = [left, right]
+  pieces = parts.map(part => part.place(left, right))
+  shares = Side.all.map(side => pieces.filter(piece => piece.sides.has(side)))
+  effects = Side.all.filter_map(side => chips[Int(side)].effect(shares[Int(side)]))
+
+  with_tool(() => {
+    write_file("boards", left.board_text(:left) + right.board_text(:right))
+    var arguments = "build boards -o u"
+    for i, piece in pieces {
+      write_file("p{i}", piece.bytes)
+      arguments.add(" -p p{i} {piece.address} {piece.sides.map(side => side.name).join(",")}")
+    }
+
+    built = run_command(arguments)
+    if effects.size < 2 {
+      expect built.exit_code == 1 and read_file("u") == "old"
+      return
+    }
+
+    expect built == CommandResult {}
+    for i, side in Side.all {
+      plan = run_command("plan u {side.name}").stdout
+      expect steps_in(plan, "erase") == effects[i].erased.map(sector => (sector[0], sector.size))
+      expect steps_in(plan, "write").sorted()
+        == shares[i].map(piece => (piece.address, piece.bytes.size)).sorted()
+
+      flash = chips[i].flash()
+      write_file("dump", flash.map(address => old_byte(address)))
+      expect run_command("apply u {side.name} --before dump -o image") == CommandResult {}
+      expect read_file_bytes("image")
+        == flash.map(address => effects[i].byte_at(address, old_byte(address)))
+    }
+  })
+}
+
+// Differs from every byte of the model's pieces, and from an erased byte.
+fn old_byte(address: Int) -> u8 { u8(200 + address % 50) }

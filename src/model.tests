@@ -1,0 +1,89 @@
+// A slow model of the spec, which looks at one byte at a time and calls none of the program's code.
+// The generated boards are tiny, so that pieces often meet each other and the edges of sectors.
+
+type Few = Int where 0 <= it <= 2
+type Length = Int where 1 <= it <= 5
+type Spot = Int where 0 <= it < 40
+
+data Run { follows_gap: Bool, more_sectors: Few, sector_size: Length }
+type Runs = List<Run> where 2 <= it.size <= 4
+
+// `protected` picks one of the flash's bytes.
+pub data Chip { runs: Runs, protected: Spot? }
+
+// A piece's bytes depend only on their addresses, so pieces agree, except where one is `spoiled`.
+pub data Part { spot: Spot, size: Length, spoiled: Few?, only_for: Side? }
+pub type Parts = List<Part> where 1 <= it.size <= 4
+pub type Side = left | right
+
+const first_address = 0x100
+
+// Returns the addresses of each sector.
+fn Chip.sectors(self) -> List<List<Int>> {
+  var sectors = List<List<Int>>(), next = first_address
+  for run in @runs {
+    if run.follows_gap { next += 1 }
+    for _ in 0..=run.more_sectors {
+      sectors.push(List.filled_by(run.sector_size, i => next + i))
+      next += run.sector_size
+    }
+  }
+
+  sectors
+}
+
+pub fn Chip.flash(self) -> List<Int> { @sectors().flat_map(sector => sector) }
+
+fn Chip.protected_address(self) -> Int? {
+  flash = @flash()
+  flash[(try @protected) % flash.size]
+}
+
+// The runs are listed backward, since a board file needn't be in order.
+pub fn Chip.board_text(self, side: Side) -> Text {
+  var lines = List<Text>(), first = 0
+  for run in @runs {
+    lines.push("sectors {@sectors()[first][0]} {run.more_sectors + 1} x {run.sector_size}\n")
+    first += run.more_sectors + 1
+  }
+
+  if @protected_address() is some(address) { lines.push("protect {address} 1 trim\n") }
+  "board {side.name}\n" + lines.reversed().join("")
+}
+
+pub data Placed { address: Int, bytes: List<u8>, sides: List<Side> }
+
+// Most pieces start within the smaller of the two boards.
+pub fn Part.place(self, left: Chip, right: Chip) -> Placed {
+  address = first_address + @spot % min(left.flash().size, right.flash().size)
+  bytes = List.filled_by(@size, i => u8((address + i) % 100 + if @spoiled == i { 100 } else { 0 }))
+  Placed { address, bytes, sides: Side.all.filter(side => @only_for is none or @only_for == side) }
+}
+
+// What an update does to one board.
+pub data Effect { erased: List<List<Int>>, written: Map<Int, u8> }
+
+// Returns none if the update has to be refused.
+pub fn Chip.effect(self, pieces: [Placed]) -> Effect? {
+  var written = Map<Int, u8>()
+  for piece in pieces {
+    for i, byte in piece.bytes {
+      address = piece.address + i
+      if not @flash().has(address) { return none }
+      if written.get(address) is some(earlier) and earlier != byte { return none }
+      written[address] = byte
+    }
+  }
+
+  erased = @sectors().filter(sector => sector.any(address => written.has(address)))
+  if @protected_address() is some(address) and erased.any(sector => sector.has(address)) {
+    return none
+  }
+
+  Effect { erased, written }
+}
+
+pub fn Effect.byte_at(self, address: Int, before: u8) -> u8 {
+  if @written.get(address) is some(byte) { return byte }
+  if @erased.any(sector => sector.has(address)) { 0xff } else { before }
+}
