@@ -29,3 +29,13 @@ code=0
 "$PROGRAM" build boards.txt -p pieces/app.bin 0x08000000 rev-a -o link 2> err || code=$?
 [ "$code" = 2 ] || fail "an output that's a link to an input should be refused"
 [ "$(cat pieces/app.bin)" = firmware ]
+
+# An image can go down a pipe. It has the piece at the end of the third sector.
+"$PROGRAM" apply update.fwu rev-a -o /dev/stdout | cat > image.bin
+[ "$(tail -c 16392 image.bin | head -c 8)" = firmware ] || fail "the piece isn't at its address"
+
+if [ -w /dev/full ]; then
+  code=0
+  "$PROGRAM" plan update.fwu rev-a > /dev/full 2> err || code=$?
+  [ "$code" = 3 ] || fail "a plan that can't be printed should be reported"
+fi
