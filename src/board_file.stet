@@ -3,6 +3,8 @@
 //     board rev-a
 //       sectors 0x08000000 4 x 16K
 //       protect 0x0800c000 256 calibration  # A comment runs to the end of its line.
+must only panic explicitly
+
 import ./board { Board, MapMistake, Name, Protected, Region }
 import ./numbers
 import ./span { Address, Span }

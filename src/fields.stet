@@ -1,5 +1,7 @@
 // The bytes of each field of an update file. README.md has the layout. It's written by hand, with
 // big-endian numbers of fixed widths, so that a bootloader can read it in a few lines of C.
+must only panic explicitly
+
 import crc
 import cursor { Cursor }
 import ./board { Board, Name, Protected, Region }

@@ -1,4 +1,6 @@
 // Addresses, counts and sizes, as people write them in a board file or on the command line.
+must only panic explicitly
+
 import ./span { Address }
 
 // Reads a decimal number, or a hexadecimal one after 0x. Underscores are ignored. A decimal with a

@@ -1,5 +1,7 @@
 // An update as its file holds it: each distinct payload once, and segments that refer to them by
 // number.
+must only panic explicitly
+
 import ./board { Board }
 import ./segment { Payload, Segment, are_in_order }
 import ./span { Address }

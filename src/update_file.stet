@@ -1,4 +1,6 @@
 // An update file: a header, the tables, and a CRC-32 of all that comes before it.
+must only panic explicitly
+
 import crc
 import cursor
 import ./fields { BadField, Encoded, Field }

@@ -56,3 +56,12 @@ test "whatever a resealed file holds, it's refused or is an update that reads ba
   loaded = decode(file) catch _ { return }
   expect decode(encode(loaded.update)).update == loaded.update
 }
+
+test "each kind of damage says what's wrong" {
+  expect "{Damage.unknown_version(2)}" == "its format is version 2, and only 1 is known"
+  expect "{Damage.wrong_size}" == "its tables don't end where the file does"
+  expect "{Damage.bad_field(:payload)}" == "a payload doesn't match its checksum"
+  expect "{Damage.bad_tables(:repeated_board)}" == "two boards have the same name"
+  expect "{Damage.unsafe(Refusal { board: "a", hazard: :outside_flash(1) })}"
+    == "board a: 0x00000001 isn't in any sector"
+}
