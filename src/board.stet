@@ -81,8 +81,6 @@ pub fn Board.new(
 
   if regions.is_empty() { fail MapMistake.no_sectors }
   for i in 1..regions.size {
-    invariant are_ascending(regions[..i])
-
     start = regions[i].span.start
     if start < regions[i - 1].span.end { fail MapMistake.sectors_overlap(start) }
   }
@@ -138,9 +136,6 @@ pub fn first_gap(regions: [Region], span: Span) -> Address? {
 
   var next = span.start
   while next < span.end {
-    invariant next >= span.start
-    invariant every address in span.start..next { is_flash(regions, address) }
-
     region = region_at(regions, next) else return next
     next = region.span.end
   }

@@ -32,8 +32,6 @@ pub fn plan(board: Board, segments: [Segment]) -> List<Span> {
       sectors.has(sector) == must_erase(board, segments[..i], sector)
     }
 
-    invariant are_apart(sectors)
-
     extend_plan(edit sectors, board, segment.span())
   }
 

@@ -108,16 +108,7 @@ fn erase(sectors: [Span], window: Span, edit bytes: [u8]) {
       == if sectors.any(sector => sector.has(window.start + at)) { 0xff } else { (old bytes)[at] }
   }
 
-  for i, sector in sectors {
-    invariant every at in 0..bytes.size {
-      bytes[at]
-        == if sectors[..i].any(each => each.has(window.start + at)) {
-          0xff
-        } else {
-          (old bytes)[at]
-        }
-    }
-
+  for sector in sectors {
     start = max(sector.start, window.start)
     end = min(sector.end, window.end)
     if start < end {
@@ -134,12 +125,7 @@ fn write(segments: [Segment], window: Span, edit bytes: [u8]) {
       and (is_written(segments, window.start + at) or bytes[at] == (old bytes)[at])
   }
 
-  for i, segment in segments {
-    invariant every at in 0..bytes.size {
-      has_written_byte(segments[..i], window.start + at, bytes[at])
-        and (is_written(segments[..i], window.start + at) or bytes[at] == (old bytes)[at])
-    }
-
+  for segment in segments {
     start = max(segment.address, window.start)
     end = min(segment.end(), window.end)
     if start < end {

@@ -65,6 +65,8 @@ pub fn find_conflict(segments: [Segment]) -> Address? {
   for i in 1..segments.size {
     invariant 0 <= furthest < i
     invariant every earlier in segments[..i] { earlier.end() <= segments[furthest].end() }
+
+    // This is why agreeing with the furthest one means agreeing with them all.
     invariant all_agree(segments[..i])
 
     if first_difference(segments[furthest], segments[i]) is some(address) { return address }
@@ -81,8 +83,6 @@ fn first_difference(a: Segment, b: Segment) -> Address? {
   }
 
   for address in max(a.address, b.address)..min(a.end(), b.end()) {
-    invariant every earlier in 0..address { agree_at(a, b, earlier) }
-
     if a.payload.bytes[address - a.address] != b.payload.bytes[address - b.address] {
       return address
     }

@@ -22,7 +22,6 @@ pub fn Span.has(self, address: Int) -> Bool { @start <= address < @end }
 pub fn Span.overlaps(self, other: Span) -> Bool {
   claim result == any address in @start..@end { other.start <= address < other.end }
 
-  prove if @start < other.end and other.start < @end { other.has(max(@start, other.start)) }
   @start < other.end and other.start < @end
 }
 

@@ -62,10 +62,7 @@ fn Pool.rows_for(edit self, segments: [Segment]) -> List<Row> {
   claim rows_describe(result, @payloads, segments)
 
   var rows = List<Row>()
-  for i, segment in segments {
-    invariant (old @payloads).is_prefix_of(@payloads)
-    invariant rows_describe(rows, @payloads, segments[..i])
-
+  for segment in segments {
     rows.push(Row { address: segment.address, payload_number: @number_for(segment.payload) })
   }
 
@@ -81,10 +78,7 @@ pub fn pack(update: Update) -> Tables {
   }
 
   var pool = Pool {}, entries = List<Entry>()
-  for i, target in update.targets {
-    invariant entries.size == i
-    invariant every k, entry in entries { entry_describes(entry, pool.payloads, update.targets[k]) }
-
+  for target in update.targets {
     entries.push(Entry { board: target.board, rows: pool.rows_for(target.segments) })
   }
 
@@ -105,10 +99,6 @@ pub fn unpack(tables: Tables) -> Update {
     invariant targets.size == i
     invariant every k, target in targets {
       entry_describes(tables.entries[k], tables.payloads, target)
-    }
-
-    invariant every update: Update {
-      if describes(tables, update) { targets == update.targets[..i] }
     }
 
     targets.push(target_of(entry, tables.payloads))

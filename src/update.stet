@@ -28,8 +28,6 @@ pub fn Update.of(take targets: List<Target>) -> Update? {
       names.has(name) == targets[..i].any(t => t.board.name == name)
     }
 
-    invariant have_distinct_names(targets[..i])
-
     if names.has(target.board.name) { return none }
     names.add(target.board.name)
   }

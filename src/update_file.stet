@@ -119,12 +119,5 @@ pub proof fn one_changed_byte_shows(file: [u8], at: Int, byte: u8) {
   claim not matches_checksum(file.with_item_at(at, byte))
 
   end = file.size - 4
-  changed = file.with_item_at(at, byte)
-  if at < end {
-    crc.crc32_shows_change(0, file[..end], at, byte)
-    prove changed[..end] == file[..end].with_item_at(at, byte) and changed[end..] == file[end..]
-  } else {
-    big_endian_order(file[end..], changed[end..])
-    prove changed[..end] == file[..end] and changed[end..][at - end] != file[end..][at - end]
-  }
+  if at < end { crc.crc32_shows_change(0, file[..end], at, byte) }
 }
