@@ -24,7 +24,7 @@ pub fn Segment.end(self) -> Int { @address + @payload.size() }
 pub fn Segment.span(self) -> Span { Span { start: @address, end: @end() } }
 
 pub spec fn Segment.writes(self, address: Int) -> Bool {
-  @address <= address < @address + @payload.size()
+  @address <= address < @address + @payload.bytes.size
 }
 
 pub spec fn are_in_order(segments: [Segment]) -> Bool {
