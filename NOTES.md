@@ -13,3 +13,14 @@
 5. The memory image has my pieces where I put them, 0xFF in the rest of the erased sectors, and the old contents everywhere else.
 6. An update file reads back as the update that I built, and a damaged one is refused.
 7. A command that's refused, or fails, leaves my files as they were.
+
+## Other rules
+- A protected byte has to be in a sector, since a mistyped address would leave the real calibration unprotected.
+- A board needs at least one sector, and its sectors can't overlap. Its lines may come in any order.
+- Names are ASCII letters, digits, `-`, `_` and `.`, and case matters. Two boards can't share a name.
+- A decimal with a leading zero is refused, since it's probably hex that has lost its `0x`. Underscores in a number are ignored.
+- An empty piece is refused, and so is a build with no pieces.
+- A board that's listed twice for one piece gets it once. A piece that's given twice is two segments.
+- A sector is erased even if the piece's bytes there are all 0xFF, or are what it already holds.
+- One board's refusal stops the whole update, and only the first problem is reported.
+- `build` and `apply` print nothing when they succeed, and the same inputs always give the same bytes.
