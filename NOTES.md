@@ -4,6 +4,7 @@
 - **Should the rest of an erased sector be kept?** Taken as no: a byte that shares a sector with a piece, and that no piece writes, ends up as 0xFF.
 - **Does a board that no piece names make the update wrong?** Taken as no: it's in the update, with nothing to erase or write.
 - **Should overlapping pieces be merged?** Taken as no, since a board receives "exactly the segments meant for it". A bootloader for flash that can't be programmed twice has to skip the bytes that it has already written.
+- **Does a lone carriage return end a line of the board file?** Taken as unknown: a comment that goes on after one is refused, since the rest may be a `protect` line. The same goes for a vertical tab, a form feed, U+0085, U+2028 and U+2029.
 
 ## Rules that must always hold
 1. An update never erases a sector that holds a protected byte, so my factory calibration survives.

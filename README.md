@@ -13,7 +13,7 @@ Describe the boards in a text file, such as example/boards.txt:
       sectors 0x08020000 3 x 128K
       protect 0x0800c000 256 calibration  # ADDRESS SIZE NAME
 
-Addresses have 32 bits. Numbers are decimal, or hex after `0x`, and a size may end in `K` or `M`. Then give each piece a file, an address and a list of boards:
+Lines end in LF or CR LF. Addresses have 32 bits. Numbers are decimal, or hex after `0x`, and a size may end in `K` or `M`. Then give each piece a file, an address and a list of boards:
 
     head -c 20000 /dev/urandom > boot.bin
     head -c 70000 /dev/urandom > app.bin

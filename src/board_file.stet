@@ -21,6 +21,7 @@ pub table LineProblem | message: Str {
   bad_count           | "expected a count of 1 or more"
   bad_size            | "expected a size of 1 or more, such as 256 or 16K"
   past_last_address   | "this runs past the last address, 0xffffffff"
+  break_in_comment    | "this comment has a line break that isn't LF or CR LF"
 }
 
 pub Mistake is Shown {
@@ -71,7 +72,9 @@ fn Draft.finish(self, name: Name) -> Board {
 }
 
 fn parse_line(line: Str) -> Line {
-  (code, _) = line.cut('#')
+  (code, comment) = line.cut('#')
+  if comment is some(text) and may_hide_a_line(text) { fail LineProblem.break_in_comment }
+
   match code.words().list() {
     [] => :blank
     ["board", name] => :board(read_name(name))
@@ -83,6 +86,14 @@ fn parse_line(line: Str) -> Line {
     }
     else => fail LineProblem.unknown_line
   }
+}
+
+// An editor or a terminal may start a new line at any of these. What follows one in a comment could
+// be meant as a line or as more comment, and a wrong guess would leave calibration unprotected.
+const other_line_breaks: List<Text> = ["\r", "\u{b}", "\u{c}", "\u{85}", "\u{2028}", "\u{2029}"]
+
+fn may_hide_a_line(comment: Str) -> Bool {
+  other_line_breaks.any(line_break => comment.trim_end().contains(line_break))
 }
 
 fn region_of(start: Address, count: Int, sector_size: Int) -> Region {

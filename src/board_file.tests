@@ -53,3 +53,17 @@ test mistake_in {
   "board a\nsectors 0 1 x 4\nprotect 2 3 trim" =>
     "line 1: board a: trim includes 0x00000004, which isn't in any sector"
 }
+
+test "no other kind of line break can hide a protect line" {
+  line_break = each("\r", "\r\r", "\u{b}", "\u{c}", "\u{85}", "\u{2028}", "\u{2029}")
+  expect problem_in("{each("", "sectors 0 4 x 4 ")}# c{line_break}protect 0 1 c")
+    == :break_in_comment
+  expect problem_in("sectors 0 4 x 4{line_break}protect 0 1 c") == :unknown_line
+}
+
+test "a comment may have any other text, and stray carriage returns at its end" {
+  comment = each("", "#", "\t25 °C … Åsa", "protect 1 1 off", "c\r", "c\r \r")
+  [a] = parse("board a\nsectors 0 4 x 4 #{comment}\nprotect 0 1 c #{comment}")
+    else panic("expected one board")
+  expect a.protected == [Protected { name: "c", span: span(0, 1) }]
+}

@@ -88,6 +88,17 @@ test "a mistake in a piece or the board file stops the build" with scenarios {
   })
 }
 
+test "a comment that ends in a lone carriage return doesn't hide a protect line" with scenarios {
+  with_tool(() => {
+    write_file("boards", "board a\nsectors 0 4 x 4 # c\rprotect 0 1 c\n")
+    expect_no_build(
+      "boards -p app 0 a",
+      2,
+      "boards: line 2: this comment has a line break that isn't LF or CR LF",
+    )
+  })
+}
+
 test "build doesn't overwrite an input" with scenarios {
   with_tool(() => {
     input = each("boards", "app")
