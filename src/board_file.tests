@@ -67,3 +67,10 @@ test "a comment may have any other text, and stray carriage returns at its end" 
     else panic("expected one board")
   expect a.protected == [Protected { name: "c", span: span(0, 1) }]
 }
+
+test "a board has all of its protected areas, in the file's order" {
+  text = "board a\nprotect 9 2 c\nsectors 0 4 x 4\nprotect 1 9 d\nprotect 1 1 c\nprotect 9 2 c"
+  [a] = parse(text) else panic("expected one board")
+  expect a.protected.map(area => area.span) == [span(9, 11), span(1, 10), span(1, 2), span(9, 11)]
+  expect a.protected.map(area => area.name) == ["c", "d", "c", "c"]
+}

@@ -88,6 +88,34 @@ test "a mistake in a piece or the board file stops the build" with scenarios {
   })
 }
 
+test "every protect line guards all of its sectors, on its own board alone" with scenarios {
+  with_tool(() => {
+    write_file(
+      "boards",
+      """
+        board a
+          protect 0x17 2 serial
+          sectors 0 6 x 4
+          protect 0x04 1 trim
+          sectors 0x18 2 x 4
+          protect 0x0f 1 trim
+        board b
+          sectors 0 8 x 4
+          protect 0x00 1 trim
+          protect 0x08 12 keys
+        """,
+    )
+
+    // Each sector shows the exit code for a piece that's written there.
+    (board, exit_codes) = each(("a", "01010110"), ("b", "10111000"))
+    found = List.filled_by(8, sector => {
+      "{run_command("build boards -p app {4 * sector} {board} -o u").exit_code}"
+    })
+
+    expect found.join("") == exit_codes
+  })
+}
+
 test "a comment that ends in a lone carriage return doesn't hide a protect line" with scenarios {
   with_tool(() => {
     write_file("boards", "board a\nsectors 0 4 x 4 # c\rprotect 0 1 c\n")
@@ -275,6 +303,7 @@ test "build, plan and apply agree with the model" (left: Chip, right: Chip, part
       expect steps_in(plan, "erase") == effects[i].erased.map(sector => (sector[0], sector.size))
       expect steps_in(plan, "write").sorted()
         == shares[i].map(piece => (piece.address, piece.bytes.size)).sorted()
+      expect steps_in(plan, "keep").sorted() == chips[i].protected().sorted()
 
       flash = chips[i].flash()
       write_file("dump", flash.map(address => old_byte(address)))

@@ -8,8 +8,13 @@ type Spot = Int where 0 <= it < 40
 data Run { follows_gap: Bool, more_sectors: Few, sector_size: Length }
 type Runs = List<Run> where 2 <= it.size <= 4
 
-// `protected` picks one of the flash's bytes.
-pub data Chip { runs: Runs, protected: Spot? }
+// `spot` picks one of the flash's bytes. The area starts there, and stops early at a gap. Areas may
+// overlap or share a name, and `line` says where among the board's lines this one goes.
+data Area { spot: Spot, size: Length, name: AreaName, line: Spot }
+type AreaName = trim | serial
+type Areas = List<Area> where it.size <= 3
+
+pub data Chip { runs: Runs, areas: Areas }
 
 // A piece's bytes depend only on their addresses, so pieces agree, except where one is `spoiled`.
 pub data Part { spot: Spot, size: Length, spoiled: Few?, only_for: Side? }
@@ -34,12 +39,23 @@ fn Chip.sectors(self) -> List<List<Int>> {
 
 pub fn Chip.flash(self) -> List<Int> { @sectors().flat_map(sector => sector) }
 
-fn Chip.protected_address(self) -> Int? {
+fn Chip.addresses_in(self, area: Area) -> List<Int> {
   flash = @flash()
-  flash[(try @protected) % flash.size]
+  var addresses = List<Int>(), next = flash[area.spot % flash.size]
+  while addresses.size < area.size and flash.has(next) {
+    addresses.push(next)
+    next += 1
+  }
+
+  addresses
 }
 
-// The runs are listed backward, since a board file needn't be in order.
+// Returns the first address and the size of each protected area.
+pub fn Chip.protected(self) -> List<(Int, Int)> {
+  @areas.map(area => (@addresses_in(area)[0], @addresses_in(area).size))
+}
+
+// The runs are listed backward, with the areas among them, since a board file needn't be in order.
 pub fn Chip.board_text(self, side: Side) -> Text {
   var lines = List<Text>(), first = 0
   for run in @runs {
@@ -47,7 +63,12 @@ pub fn Chip.board_text(self, side: Side) -> Text {
     first += run.more_sectors + 1
   }
 
-  if @protected_address() is some(address) { lines.push("protect {address} 1 trim\n") }
+  for area in @areas {
+    addresses = @addresses_in(area)
+    line = "protect {addresses[0]} {addresses.size} {area.name.name}\n"
+    lines.insert(area.line % (lines.size + 1), line)
+  }
+
   "board {side.name}\n" + lines.reversed().join("")
 }
 
@@ -76,10 +97,8 @@ pub fn Chip.effect(self, pieces: [Placed]) -> Effect? {
   }
 
   erased = @sectors().filter(sector => sector.any(address => written.has(address)))
-  if @protected_address() is some(address) and erased.any(sector => sector.has(address)) {
-    return none
-  }
-
+  protected = @areas.flat_map(area => @addresses_in(area))
+  if erased.any(sector => sector.any(address => protected.has(address))) { return none }
   Effect { erased, written }
 }
 
