@@ -59,6 +59,7 @@ Numbers are big-endian. An `address` or a `crc` has 4 bytes, and a `number` has 
 A board's regions and segments are in order of address. To install an update, erase every sector that one of the board's segments touches, and only then write the segments.
 
 ## What's proved
+- If a board file is accepted, each board has exactly the sectors and the protected areas of the lines under its `board` line, so no `protect` line is lost. No text after a lone carriage return is skipped as a comment.
 - No update, whether it's built or read from a file, erases a sector with a protected byte, gives a board two different bytes for one address, or writes outside its flash. Once the pieces have been read, they're only refused for one of those reasons, or for naming an unknown board.
 - Each board gets exactly the pieces that name it, at their addresses.
 - The erase plan has every sector that's written to, once and in order, and no other.
@@ -66,7 +67,8 @@ A board's regions and segments are in order of address. To install an update, er
 - The bytes of an update read back as the same update, and hold no payload twice. With any one byte changed, they're refused.
 
 These are only tested:
-- Reading the board file and the command line, and passing what they say to the proved code.
+- Turning a word into a number, and that a valid board file is accepted.
+- Reading the command line, and passing what it says to the proved code.
 - The text that's printed, and that the file has the layout above.
 - That an output is replaced whole or not at all, and never replaces an input.
 

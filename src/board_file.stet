@@ -39,10 +39,93 @@ type Line = blank | board(Name) | sectors(Region) | protect(Protected)
 // A board whose lines are still being read.
 data Draft { line_number: Int, regions: List<Region> = [], protected: List<Protected> = [] }
 
-// Returns the boards in the file's order. No two have the same name.
+// ## What a file says
+
+// Returns none if the line has a mistake.
+fn meaning(line: Str) -> Line? {
+  parse_line(line) catch _ { none }
+}
+
+spec fn names_in(lines: [Str]) -> [Name] {
+  last = lines.last() else return []
+  earlier = names_in(lines[..lines.size - 1])
+  if meaning(last) is some(:board(name)) { earlier + [name] } else { earlier }
+}
+
+// A line belongs to the nearest `board` line above it.
+spec fn regions_under(name: Name, lines: [Str]) -> [Region] {
+  last = lines.last() else return []
+  above = lines[..lines.size - 1]
+  if meaning(last) is some(:sectors(region)) and names_in(above).last() == name {
+    regions_under(name, above) + [region]
+  } else {
+    regions_under(name, above)
+  }
+}
+
+spec fn areas_under(name: Name, lines: [Str]) -> [Protected] {
+  last = lines.last() else return []
+  above = lines[..lines.size - 1]
+  if meaning(last) is some(:protect(area)) and names_in(above).last() == name {
+    areas_under(name, above) + [area]
+  } else {
+    areas_under(name, above)
+  }
+}
+
+// The boards have all that the lines give them, and nothing else.
+pub spec fn describe(lines: [Str], boards: [Board]) -> Bool {
+  (every line in lines { meaning(line) is not none })
+    and boards.map(board => board.name) == names_in(lines)
+    and every board in boards {
+      board.protected == areas_under(board.name, lines)
+        and is_permutation(board.regions, regions_under(board.name, lines))
+    }
+}
+
+// ## Reading it
+
+// Returns the boards in the file's order.
 pub fn parse(text: Str) -> List<Board> {
+  claim if succeeds { describe(text.lines(), result) }
+
+  // No two have the same name.
+  claim if succeeds {
+    every j, board in result {
+      every i in 0..j { result[i].name != board.name }
+    }
+  }
+
+  // No `protect` line is lost.
+  claim if succeeds {
+    every line in text.lines() {
+      if meaning(line) is some(:protect(area)) {
+        any board in result { board.protected.has(area) }
+      }
+    }
+  }
+
+  lines = text.lines()
   var drafts = Map<Name, Draft>(), current: Name? = none
-  for index, line_text in text.trim_prefix("\u{feff}").lines() {
+  for index, line_text in lines {
+    invariant every earlier in lines[..index] { meaning(earlier) is not none }
+    invariant drafts.keys() == names_in(lines[..index])
+    invariant current == names_in(lines[..index]).last()
+    invariant every name: Name {
+      if drafts.get(name) is some(draft) {
+        draft.protected == areas_under(name, lines[..index])
+          and draft.regions == regions_under(name, lines[..index])
+      } else {
+        areas_under(name, lines[..index]) == [] and regions_under(name, lines[..index]) == []
+      }
+    }
+
+    invariant every earlier in lines[..index] {
+      if meaning(earlier) is some(:protect(area)) {
+        any _, draft in drafts { draft.protected.has(area) }
+      }
+    }
+
     line_number = index + 1
     line = parse_line(line_text) catch problem {
       fail Mistake { line_number, problem: :bad_line(problem) }
@@ -62,20 +145,73 @@ pub fn parse(text: Str) -> List<Board> {
     if line is :protect(area) { draft.protected.push(area) }
   }
 
+  finish_all(drafts)
+}
+
+fn finish_all(drafts: Map<Name, Draft>) -> List<Board> {
+  claim if succeeds {
+    result.size == drafts.size and every i, board in result {
+      board.name == drafts.keys()[i]
+        and drafts.get(board.name) is some(draft)
+        and board.protected == draft.protected
+        and is_permutation(board.regions, draft.regions)
+    }
+  }
+
+  claim if succeeds {
+    every _, draft in drafts {
+      any board in result { board.protected == draft.protected }
+    }
+  }
+
   drafts.map((name, draft) => draft.finish(name))
 }
 
 fn Draft.finish(self, name: Name) -> Board {
+  claim if succeeds {
+    result.name == name
+      and result.protected == @protected
+      and is_permutation(result.regions, @regions)
+  }
+
   Board.new(name, @regions.sorted_by(region => region.span.start), @protected) catch mistake {
     fail Mistake { line_number: @line_number, problem: :bad_map(name, mistake) }
   }
 }
 
-fn parse_line(line: Str) -> Line {
-  (code, comment) = line.cut('#')
-  if comment is some(text) and may_hide_a_line(text) { fail LineProblem.break_in_comment }
+// ## One line
 
-  match code.words().list() {
+spec fn spell(words: [Str], line: Line) -> Bool {
+  match line {
+    :blank => words == []
+    :board(name) => words == ["board", name]
+    :sectors(region) => words is ["sectors", start, count, "x", size]
+      and numbers.parse_address(start) == region.span.start
+      and numbers.parse_size(size) == region.sector_size
+      and numbers.parse_number(count) is some(sectors)
+      and region.span.end == region.span.start + sectors * region.sector_size
+    :protect(area) => words is ["protect", start, size, name]
+      and numbers.parse_address(start) == area.span.start
+      and numbers.parse_size(size) == area.span.end - area.span.start
+      and name == area.name
+  }
+}
+
+fn parse_line(line: Str) -> Line {
+  claim if succeeds { spell(words_in(line), result) }
+
+  // Nothing that follows a carriage return is skipped as part of a comment.
+  claim if succeeds and line.cut('#').1 is some(comment) {
+    every j, byte in comment {
+      every i in 0..j { comment[i] != '\r' or byte.is_space() }
+    }
+  }
+
+  if line.cut('#').1 is some(comment) and may_hide_a_line(comment) {
+    fail LineProblem.break_in_comment
+  }
+
+  match words_in(line) {
     [] => :blank
     ["board", name] => :board(read_name(name))
     ["sectors", start, count, "x", size] =>
@@ -86,6 +222,13 @@ fn parse_line(line: Str) -> Line {
     }
     else => fail LineProblem.unknown_line
   }
+}
+
+// Leaves out the comment.
+fn words_in(line: Str) -> List<Str> {
+  claim result == line.cut('#').0.word_list()
+
+  line.cut('#').0.words().list()
 }
 
 // An editor or a terminal may start a new line at any of these. What follows one in a comment could
