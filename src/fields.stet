@@ -20,12 +20,13 @@ pub trait Encoded {
   spec encoding(self) -> List<u8>
 }
 
-// The claims add up to this: whatever is written is read back the same.
+// The claims add up to this: whatever is written is read back the same, and nothing else is read.
 pub trait Field: Encoded + Equal + Owned {
   put(self, edit out: List<u8>)
     claim out == old out + @encoding()
 
   take_from(edit input: Cursor) -> Self fails cursor.Error | BadField
+    claim if succeeds { old input.rest == result.encoding() + input.rest }
     claim every value: Self {
       if (old input.rest).starts_with(value.encoding()) {
         succeeds and result == value and old input.rest == value.encoding() + input.rest
@@ -38,6 +39,7 @@ pub trait Field: Encoded + Equal + Owned {
 spec fn size_bytes(size: Int) -> List<u8> { big_endian_bytes(size, 8) }
 
 fn take_size(edit input: Cursor) -> Size {
+  claim if succeeds { old input.rest == size_bytes(result) + input.rest }
   claim every size: Size {
     if (old input.rest).starts_with(size_bytes(size)) {
       succeeds and result == size and old input.rest == size_bytes(size) + input.rest
@@ -57,6 +59,7 @@ fn put_run(bytes: [u8], edit out: List<u8>) {
 }
 
 fn take_run(edit input: Cursor) -> List<u8> {
+  claim if succeeds { old input.rest == run_bytes(result) + input.rest }
   claim every bytes: List<u8> {
     if (old input.rest).starts_with(run_bytes(bytes)) {
       succeeds and result == bytes and old input.rest == run_bytes(bytes) + input.rest
@@ -68,6 +71,7 @@ fn take_run(edit input: Cursor) -> List<u8> {
 }
 
 fn take_name(edit input: Cursor) -> Name {
+  claim if succeeds { old input.rest == run_bytes(result.bytes) + input.rest }
   claim every name: Name {
     if (old input.rest).starts_with(run_bytes(name.bytes)) {
       succeeds and result == name and old input.rest == run_bytes(name.bytes) + input.rest
@@ -99,6 +103,8 @@ List<T: Field> is Field {
     count = take_size(edit input)
     var found = List<T>()
     for i in 0..count {
+      invariant found.size == i
+      invariant old input.rest == size_bytes(count) + items_bytes(found) + input.rest
       invariant every items: List<T> {
         if (old input.rest).starts_with(size_bytes(items.size) + items_bytes(items)) {
           count == items.size

@@ -68,6 +68,9 @@ pub fn decode(file: [u8]) -> Loaded {
     matches_checksum(file) and tables.describes(result.tables, result.update)
   }
 
+  // Those tables are what the file holds, to the last byte, so a malformed file is never accepted.
+  claim if succeeds { is_file_of(file, result.tables) }
+
   claim every written: Tables {
     every update: Update {
       if is_file_of(file, written) and tables.describes(written, update) {
@@ -88,7 +91,7 @@ pub fn decode(file: [u8]) -> Loaded {
 }
 
 fn decode_tables(file: [u8]) -> Tables {
-  claim if succeeds { matches_checksum(file) }
+  claim if succeeds { matches_checksum(file) and is_file_of(file, result) }
   claim every written: Tables {
     if is_file_of(file, written) { succeeds and result == written }
   }
