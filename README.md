@@ -64,7 +64,7 @@ A board's regions and segments are in order of address. To install an update, er
 - Each board gets exactly the pieces that name it, at their addresses.
 - The erase plan has every sector that's written to, once and in order, and no other.
 - The image has each segment's bytes, 0xFF in the rest of the erased sectors, and the old bytes everywhere else, including every protected one.
-- The bytes of an update read back as the same update, and hold no payload twice. With any one byte changed, they're refused.
+- The bytes of an update read back as the same update, and hold no payload twice. They're refused with any one byte changed, cut short anywhere, or with bytes added at the end.
 - A file is only accepted if it's, byte for byte, the encoding of the tables that were read from it, so a malformed one is refused even with a good checksum.
 
 These are only tested:

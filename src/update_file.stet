@@ -96,6 +96,11 @@ fn decode_tables(file: [u8]) -> Tables {
     if is_file_of(file, written) { succeeds and result == written }
   }
 
+  // The tables say where they end, so what comes after them can't change them.
+  claim every written: Tables {
+    if succeeds and file[..file.size - 4].starts_with(body_of(written)) { result == written }
+  }
+
   if file.be32(0) != magic { fail Damage.not_an_update }
   if file.size < header_size + checksum_size { fail Damage.bad_checksum }
   end = file.size - checksum_size
@@ -123,4 +128,11 @@ pub proof fn one_changed_byte_shows(file: [u8], at: Int, byte: u8) {
 
   end = file.size - 4
   if at < end { crc.crc32_shows_change(0, file[..end], at, byte) }
+}
+
+// An update that's cut short, or has bytes added at its end, is refused even if the checksum
+// happens to match.
+pub proof fn wrong_size_shows(shorter: [u8], longer: [u8]) {
+  require longer.starts_with(shorter), shorter.size < longer.size
+  claim not (decode(shorter) succeeds and decode(longer) succeeds)
 }
