@@ -66,11 +66,12 @@ A board's regions and segments are in order of address. To install an update, er
 - The image has each segment's bytes, 0xFF in the rest of the erased sectors, and the old bytes everywhere else, including every protected one.
 - The bytes of an update read back as the same update, and hold no payload twice. They're refused with any one byte changed, cut short anywhere, or with bytes added at the end.
 - A file is only accepted if it's, byte for byte, the encoding of the tables that were read from it, so a malformed one is refused even with a good checksum.
+- A command that's refused, or has a mistake in its input, writes no file. Nor do `show` and `plan`. `build` and `apply` write only `--out`, and only once the system has said that it's none of the files that they read.
 
 These are only tested:
 - Turning a word into a number, and that a valid board file is accepted.
 - Reading the command line, and passing what it says to the proved code.
 - The text that's printed, and that the file has the layout above.
-- That an output is replaced whole or not at all, and never replaces an input.
+- That an output is replaced whole or not at all.
 
 The tests include a byte-by-byte model of the rules, run against the whole command, and a separate reader of the update file in test/large.py.

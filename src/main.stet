@@ -48,7 +48,13 @@ table Outcome | exit_code: u8 {
 
 data Stop { outcome: Outcome, message: Text }
 
+// Only `save` writes.
+claim never uses files except [files.read, save]
+
 fn main() -> u8 {
+  // A command that's refused, or has a mistake, leaves every file as it was.
+  claim if result is 1 | 2 { save never called }
+
   command = cli.read<Command>("fwimage", reject_repeats: true) catch e { return cli.report(e) }
   run(command) catch stop {
     return io.report(stop.outcome.exit_code, "fwimage: {system.unquoted_line(stop.message)}")
@@ -58,6 +64,11 @@ fn main() -> u8 {
 }
 
 fn run(command: Command) {
+  claim save.calls.size <= 1
+  claim if command is :show(_) | :plan(_, _) { save never called }
+  claim if succeeds and command is :build(_, _) | :apply(_, _, _) { save returned _ }
+  claim if fails Stop { outcome: :refused | :bad_input, .. } { save never called }
+
   match command {
     :build(boards, options) => build(boards, options)
     :show(file) => print(report.contents(read_update(file).tables))
@@ -69,9 +80,19 @@ fn run(command: Command) {
 // ## Commands
 
 fn build(boards_file: cli.File, options: Build) {
+  // It only writes to --out, and never reads from there.
+  claim before save(path, _) { path == options.out.path() }
+  claim before io.read_text(input, _) { is_apart(input, options.out.path()) }
+  claim before io.read(input, _) { is_apart(input, options.out.path()) }
+
   out = options.out.path()
   protect_input(boards_file, out)
-  for (file, _, _) in options.pieces { protect_input(file, out) }
+  for i, (file, _, _) in options.pieces {
+    invariant is_apart(boards_file.path(), out)
+    invariant every piece in options.pieces[..i] { is_apart(piece.0.path(), out) }
+
+    protect_input(file, out)
+  }
 
   boards = read_boards(boards_file)
   pieces = options.pieces.map(((file, address, names)) => read_piece(file, address, names))
@@ -79,6 +100,10 @@ fn build(boards_file: cli.File, options: Build) {
 }
 
 fn apply(file: cli.File, board: Str, options: Apply) {
+  // It only writes to --out, and never reads from there.
+  claim before save(path, _) { path == options.out.path() }
+  claim before io.read(input, _) { is_apart(input, options.out.path()) }
+
   out = options.out.path()
   protect_input(file, out)
   if options.before is some(dump) { protect_input(dump, out) }
@@ -169,6 +194,8 @@ fn print(text: Str) {
     fail Stop { outcome: :output_lost, message: "the output is incomplete: {e.unquoted()}" }
   }
 }
+
+spec fn is_apart(input: Path, out: Path) -> Bool { io.is_same_file(input, out) returned false }
 
 fn protect_input(input: cli.File, out: Path) {
   is_same = io.is_same_file(input.path(), out) catch e { fail bad_input(e.unquoted()) }
