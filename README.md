@@ -61,7 +61,7 @@ A board's regions and segments are in order of address. To install an update, er
 ## What's proved
 - If a board file is accepted, each board has exactly the sectors and the protected areas of the lines under its `board` line, so no `protect` line is lost. No text after a lone carriage return is skipped as a comment.
 - No update, whether it's built or read from a file, erases a sector with a protected byte, gives a board two different bytes for one address, or writes outside its flash. Once the pieces have been read, they're only refused for one of those reasons, or for naming an unknown board.
-- Each board gets exactly the pieces that name it, at their addresses.
+- Each board gets exactly the pieces that name it, at their addresses. What `build` saves is that update, for the board file and every `--piece` that it was given.
 - The erase plan has every sector that's written to, once and in order, and no other.
 - The image has each segment's bytes, 0xFF in the rest of the erased sectors, and the old bytes everywhere else, including every protected one.
 - The bytes of an update read back as the same update, and hold no payload twice. They're refused with any one byte changed, cut short anywhere, or with bytes added at the end.
@@ -70,7 +70,7 @@ A board's regions and segments are in order of address. To install an update, er
 
 These are only tested:
 - Turning a word into a number, and that a valid board file is accepted.
-- Reading the command line, and passing what it says to the proved code.
+- Splitting the command line into its options, and passing an update to the proved code for `plan` and `apply`.
 - The text that's printed, and that the file has the layout above.
 - That an output is replaced whole or not at all.
 

@@ -68,6 +68,12 @@ pub spec fn Board.has_sector(self, sector: Span) -> Bool {
   any region in @regions { region.has_sector(sector) }
 }
 
+pub spec fn are_named_apart(boards: [Board]) -> Bool {
+  every j in 0..boards.size {
+    every i in 0..j { boards[i].name != boards[j].name }
+  }
+}
+
 // The regions have to be in order of address.
 pub fn Board.new(
   take name: Name,

@@ -5,7 +5,7 @@
 //       protect 0x0800c000 256 calibration  # A comment runs to the end of its line.
 must only panic explicitly
 
-import ./board { Board, MapMistake, Name, Protected, Region }
+import ./board { Board, MapMistake, Name, Protected, Region, are_named_apart }
 import ./numbers
 import ./span { Address, Span }
 
@@ -88,13 +88,7 @@ pub spec fn describe(lines: [Str], boards: [Board]) -> Bool {
 // Returns the boards in the file's order.
 pub fn parse(text: Str) -> List<Board> {
   claim if succeeds { describe(text.lines(), result) }
-
-  // No two have the same name.
-  claim if succeeds {
-    every j, board in result {
-      every i in 0..j { result[i].name != board.name }
-    }
-  }
+  claim if succeeds { are_named_apart(result) }
 
   // No `protect` line is lost.
   claim if succeeds {

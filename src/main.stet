@@ -2,7 +2,7 @@
 import cli
 import io
 import system
-import ./board { Board }
+import ./board { Board, are_named_apart }
 import ./board_file
 import ./image
 import ./numbers
@@ -85,6 +85,15 @@ fn build(boards_file: cli.File, options: Build) {
   claim before io.read_text(input, _) { is_apart(input, options.out.path()) }
   claim before io.read(input, _) { is_apart(input, options.out.path()) }
 
+  // What's saved is the update for the board file and for every --piece.
+  claim before assemble(boards, pieces) {
+    read_boards(boards_file) returned boards and read_pieces(options.pieces) returned pieces
+  }
+
+  claim before save(_, bytes) {
+    last assemble returned built and bytes == update_file.encode(built)
+  }
+
   out = options.out.path()
   protect_input(boards_file, out)
   for i, (file, _, _) in options.pieces {
@@ -95,7 +104,7 @@ fn build(boards_file: cli.File, options: Build) {
   }
 
   boards = read_boards(boards_file)
-  pieces = options.pieces.map(((file, address, names)) => read_piece(file, address, names))
+  pieces = read_pieces(options.pieces)
   save(out, update_file.encode(assemble(boards, pieces)))
 }
 
@@ -120,6 +129,9 @@ fn apply(file: cli.File, board: Str, options: Apply) {
 }
 
 fn assemble(boards: [Board], pieces: [Piece]) -> Update {
+  proved require are_named_apart(boards)
+  claim if succeeds { update.assemble(boards, pieces) returned result }
+
   update.assemble(boards, pieces) catch failure {
     match failure {
       UnknownBoard(unknown) =>
@@ -142,11 +154,45 @@ fn no_such_board(file: Str, name: Str, known: [Text]) -> Stop {
 fn bad_input(message: Str) -> Stop { Stop { outcome: :bad_input, message } }
 
 fn read_boards(file: cli.File) -> List<Board> {
+  claim if succeeds { are_named_apart(result) }
+  claim if succeeds {
+    any io.read_text(path, _) returned text {
+      path == file.path() and board_file.describe(text.lines(), result)
+    }
+  }
+
   text = io.read_text(file.path()) catch e { fail bad_input(e.unquoted()) }
   board_file.parse(text) catch mistake { fail bad_input("{file.text()}: {mistake}") }
 }
 
+spec fn is_piece_from(piece: Piece, file: cli.File, address_word: Str, board_names: Str) -> Bool {
+  numbers.parse_address(address_word) == piece.segment.address
+    and piece.boards.map(name => name.bytes) == board_names.parts(',')
+    and any io.read(path, _) returned bytes {
+      path == file.path() and bytes == piece.segment.payload.bytes
+    }
+}
+
+fn read_pieces(given: Pieces) -> List<Piece> {
+  claim if succeeds {
+    result.size == given.size
+      and every i, piece in result { is_piece_from(piece, given[i].0, given[i].1, given[i].2) }
+  }
+
+  var pieces = List<Piece>()
+  for done, (file, address, names) in given {
+    invariant pieces.size == done
+    invariant every i, piece in pieces { is_piece_from(piece, given[i].0, given[i].1, given[i].2) }
+
+    pieces.push(read_piece(file, address, names))
+  }
+
+  pieces
+}
+
 fn read_piece(file: cli.File, address_word: Str, board_names: Str) -> Piece {
+  claim if succeeds { is_piece_from(result, file, address_word, board_names) }
+
   name = file.text()
   address = numbers.parse_address(address_word)
     else fail bad_input("{name}: {board_file.LineProblem.bad_address.message}")
@@ -163,6 +209,12 @@ fn read_piece(file: cli.File, address_word: Str, board_names: Str) -> Piece {
 }
 
 fn read_update(file: cli.File) -> Loaded {
+  claim if succeeds {
+    any io.read(path, _) returned bytes {
+      path == file.path() and result == update_file.decode(bytes)
+    }
+  }
+
   bytes = io.read(file.path()) catch e { fail bad_input(e.unquoted()) }
   update_file.decode(bytes) catch damage {
     fail Stop { outcome: :refused, message: "refused: {file.text()}: {damage}" }
@@ -170,6 +222,12 @@ fn read_update(file: cli.File) -> Loaded {
 }
 
 fn read_target(file: cli.File, board: Str) -> Target {
+  claim if succeeds {
+    result.board.name == board and any read_update(given) returned loaded {
+      given == file and loaded.update.targets.has(result)
+    }
+  }
+
   whole = read_update(file).update
   whole.target_named(board)
     else fail no_such_board(file.text(), board, whole.targets.map(target => target.board.name))

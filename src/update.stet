@@ -1,5 +1,5 @@
 // An update for several boards, and how it's assembled from pieces.
-import ./board { Board }
+import ./board { Board, are_named_apart }
 import ./segment { Segment }
 import ./target { Refusal, Target, is_safe }
 
@@ -48,9 +48,9 @@ pub spec fn segments_meant_for(board: Board, pieces: [Piece]) -> [Segment] {
   pieces.filter(piece => piece.boards.has(board.name)).map(piece => piece.segment)
 }
 
-// Fails with the first board's Refusal if any board can't take its pieces. The boards have to have
-// distinct names.
+// Fails with the first board's Refusal if any board can't take its pieces.
 pub fn assemble(boards: [Board], pieces: [Piece]) -> Update {
+  proved require are_named_apart(boards)
   claim if succeeds {
     result.targets.size == boards.size and every i, target in result.targets {
       target.board == boards[i]
