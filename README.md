@@ -63,14 +63,14 @@ A board's regions and segments are in order of address. To install an update, er
 - No update, whether it's built or read from a file, erases a sector with a protected byte, gives a board two different bytes for one address, or writes outside its flash. Once the pieces have been read, they're only refused for one of those reasons, or for naming an unknown board.
 - Each board gets exactly the pieces that name it, at their addresses. What `build` saves is that update, for the board file and every `--piece` that it was given.
 - The erase plan has every sector that's written to, once and in order, and no other.
-- The image has each segment's bytes, 0xFF in the rest of the erased sectors, and the old bytes everywhere else, including every protected one.
+- The image has each segment's bytes, 0xFF in the rest of the erased sectors, and the old bytes everywhere else, including every protected one. What `apply` saves is that image, for the board that was asked for, on `--before` or on blank flash.
 - The bytes of an update read back as the same update, and hold no payload twice. They're refused with any one byte changed, cut short anywhere, or with bytes added at the end.
 - A file is only accepted if it's, byte for byte, the encoding of the tables that were read from it, so a malformed one is refused even with a good checksum.
 - A command that's refused, or has a mistake in its input, writes no file. Nor do `show` and `plan`. `build` and `apply` write only `--out`, and only once the system has said that it's none of the files that they read.
 
 These are only tested:
 - Turning a word into a number, and that a valid board file is accepted.
-- Splitting the command line into its options, and passing an update to the proved code for `plan` and `apply`.
+- Splitting the command line into its options.
 - The text that's printed, and that the file has the layout above.
 - That an output is replaced whole or not at all.
 

@@ -15,7 +15,11 @@ pub fn size_of(regions: [Region]) -> Int {
   regions.sum(region => region.span.size())
 }
 
-pub fn blank(board: Board) -> List<u8> { List.filled(size_of(board.regions), erased_byte) }
+pub fn blank(board: Board) -> List<u8> {
+  claim every byte in result { byte == 0xff }
+
+  List.filled(size_of(board.regions), erased_byte)
+}
 
 pub spec fn exact_size_of(regions: [Region]) -> Int {
   regions.sum(region => region.span.end - region.span.start)
@@ -52,20 +56,24 @@ pub spec fn has_written_byte(segments: [Segment], address: Int, byte: u8) -> Boo
   }
 }
 
+// Says whether the update turns the image `before` into `after`.
+pub spec fn leaves(target: Target, before: [u8], after: [u8]) -> Bool {
+  regions = target.board.regions
+  before.size == exact_size_of(regions)
+    and after.size == before.size
+    and every i, region in regions {
+      every address in region.span.start..region.span.end {
+        before.get(offset_of(regions, i, address)) is some(old_byte)
+          and becomes(target, address, old_byte, after[offset_of(regions, i, address)])
+      }
+    }
+}
+
 pub fn apply(target: Target, edit image: [u8]) {
   require image.size == size_of(target.board.regions)
 
   spec regions = target.board.regions
-  claim every i, region in regions {
-    every address in region.span.start..region.span.end {
-      becomes(
-        target,
-        address,
-        (old image)[offset_of(regions, i, address)],
-        image[offset_of(regions, i, address)],
-      )
-    }
-  }
+  claim leaves(target, old image, image)
 
   // Calibration comes through unchanged.
   claim every i, region in regions {

@@ -69,6 +69,11 @@ fn run(command: Command) {
   claim if succeeds and command is :build(_, _) | :apply(_, _, _) { save returned _ }
   claim if fails Stop { outcome: :refused | :bad_input, .. } { save never called }
 
+  // `plan` prints the plan of the board that was asked for.
+  claim if succeeds and command is :plan(file, board) {
+    last read_target(file, board) returned target and print(report.plan(target)) returned _
+  }
+
   match command {
     :build(boards, options) => build(boards, options)
     :show(file) => print(report.contents(read_update(file).tables))
@@ -112,6 +117,16 @@ fn apply(file: cli.File, board: Str, options: Apply) {
   // It only writes to --out, and never reads from there.
   claim before save(path, _) { path == options.out.path() }
   claim before io.read(input, _) { is_apart(input, options.out.path()) }
+
+  // What's saved is the image that this board's update leaves, on --before or on blank flash.
+  claim before save(_, bytes) {
+    last read_target(file, board) returned target
+      and if options.before is some(dump) {
+        last read_image(dump, _) returned before and image.leaves(target, before, bytes)
+      } else {
+        image.leaves(target, repeated_byte(0xff, bytes.size), bytes)
+      }
+  }
 
   out = options.out.path()
   protect_input(file, out)
@@ -234,6 +249,10 @@ fn read_target(file: cli.File, board: Str) -> Target {
 }
 
 fn read_image(file: cli.File, board: Board) -> List<u8> {
+  claim if succeeds {
+    any io.read(path, _) returned bytes { path == file.path() and bytes == result }
+  }
+
   size = image.size_of(board.regions)
   wrong_size =
     bad_input("{file.text()}: an image of {board.name} has to be {size.with_noun("byte", "bytes")}")

@@ -19,9 +19,18 @@ pub fn Segment.of(address: Address, payload: Payload) -> Segment? {
   if 0 < payload.size() <= address_count - address { Segment { address, payload } } else { none }
 }
 
-pub fn Segment.end(self) -> Int { @address + @payload.size() }
+pub fn Segment.end(self) -> Int {
+  // The rules about sectors use this too, so they can't show a slip in it.
+  claim result == @address + @payload.bytes.size
 
-pub fn Segment.span(self) -> Span { Span { start: @address, end: @end() } }
+  @address + @payload.size()
+}
+
+pub fn Segment.span(self) -> Span {
+  claim every address: Int { result.has(address) == @writes(address) }
+
+  Span { start: @address, end: @end() }
+}
 
 pub spec fn Segment.writes(self, address: Int) -> Bool {
   @address <= address < @address + @payload.bytes.size
