@@ -62,7 +62,7 @@ A board's regions and segments are in order of address. To install an update, er
 - If a board file is accepted, each board has exactly the sectors and the protected areas of the lines under its `board` line, so no `protect` line is lost. No text after a lone carriage return is skipped as a comment.
 - No update, whether it's built or read from a file, erases a sector with a protected byte, gives a board two different bytes for one address, or writes outside its flash. Once the pieces have been read, they're only refused for one of those reasons, or for naming an unknown board.
 - Each board gets exactly the pieces that name it, at their addresses. What `build` saves is that update, for the board file and every `--piece` that it was given.
-- The erase plan has every sector that's written to, once and in order, and no other.
+- The erase plan has every sector that's written to, once and in order, and no other. `plan` prints a line for each of them, and then for each segment and each protected area.
 - The image has each segment's bytes, 0xFF in the rest of the erased sectors, and the old bytes everywhere else, including every protected one. What `apply` saves is that image, for the board that was asked for, on `--before` or on blank flash.
 - The bytes of an update read back as the same update, and hold no payload twice. They're refused with any one byte changed, cut short anywhere, or with bytes added at the end.
 - A file is only accepted if it's, byte for byte, the encoding of the tables that were read from it, so a malformed one is refused even with a good checksum.

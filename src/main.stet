@@ -54,6 +54,7 @@ claim never uses files except [files.read, save]
 fn main() -> u8 {
   // A command that's refused, or has a mistake, leaves every file as it was.
   claim if result is 1 | 2 { save never called }
+  claim before run(given) { cli.read<Command> returned given }
 
   command = cli.read<Command>("fwimage", reject_repeats: true) catch e { return cli.report(e) }
   run(command) catch stop {
@@ -68,6 +69,10 @@ fn run(command: Command) {
   claim if command is :show(_) | :plan(_, _) { save never called }
   claim if succeeds and command is :build(_, _) | :apply(_, _, _) { save returned _ }
   claim if fails Stop { outcome: :refused | :bad_input, .. } { save never called }
+
+  // Each command gets the arguments as they were given.
+  claim before build(file, options) { command == :build(file, options) }
+  claim before apply(file, board, options) { command == :apply(file, board, options) }
 
   // `plan` prints the plan of the board that was asked for.
   claim if succeeds and command is :plan(file, board) {
@@ -267,6 +272,8 @@ fn read_image(file: cli.File, board: Board) -> List<u8> {
 // ## Writing
 
 fn print(text: Str) {
+  claim if succeeds { io.printed() == text }
+
   io.with_stdout(add => add(text)) catch e {
     fail Stop { outcome: :output_lost, message: "the output is incomplete: {e.unquoted()}" }
   }
@@ -283,6 +290,10 @@ fn protect_input(input: cli.File, out: Path) {
 
 // A file is replaced all at once, so a failure leaves the old one.
 fn save(out: Path, bytes: [u8]) {
+  claim before io.save_or_print(path, _) { path == out }
+  claim if succeeds { io.save_or_print returned _ }
+  claim never uses files except [io.save_or_print]
+
   io.save_or_print(out, add => add(bytes)) catch e {
     fail Stop { outcome: :output_lost, message: e.unquoted() }
   }

@@ -1,24 +1,64 @@
 // The text that `show` and `plan` print.
 import crc
 import unicode
+import ./board { Protected }
+import ./segment { Segment }
 import ./span { Span, address_text }
 import ./tables { Tables }
 import ./target { Target }
 
 // Has a line for each sector to erase, each segment to write and each protected area, and a total.
 pub fn plan(target: Target) -> Text {
-  sectors = target.erase_plan()
-  var text = ""
-  for sector in sectors { text.add("erase  {extent(sector)}\n") }
-  for segment in target.segments { text.add("write  {extent(segment.span())}\n") }
-  for area in target.board.protected { text.add("keep   {extent(area.span)}  {area.name}\n") }
+  // No step is left out, and all the erasing comes first.
+  claim result.bytes.starts_with(
+    steps_text(target.erase_plan(), target.segments, target.board.protected)
+  )
 
+  sectors = target.erase_plan()
+  var text = steps(sectors, target.segments, target.board.protected)
   erased = total(sectors.size, "sector", sectors.sum(sector => sector.size()))
   written =
     total(target.segments.size, "segment", target.segments.sum(segment => segment.payload.size()))
   text.add("{target.board.name} erases {erased} and writes {written}\n")
   text
 }
+
+spec fn steps_text(sectors: [Span], segments: [Segment], areas: [Protected]) -> [u8] {
+  sectors.flat_map(sector => erase_line(sector).bytes)
+    + segments.flat_map(segment => write_line(segment).bytes)
+    + areas.flat_map(area => keep_line(area).bytes)
+}
+
+fn steps(sectors: [Span], segments: [Segment], areas: [Protected]) -> Text {
+  claim result.bytes == steps_text(sectors, segments, areas)
+
+  var text = ""
+  for i, sector in sectors {
+    invariant text.bytes == steps_text(sectors[..i], [], [])
+
+    text.add(erase_line(sector))
+  }
+
+  for i, segment in segments {
+    invariant text.bytes == steps_text(sectors, segments[..i], [])
+
+    text.add(write_line(segment))
+  }
+
+  for i, area in areas {
+    invariant text.bytes == steps_text(sectors, segments, areas[..i])
+
+    text.add(keep_line(area))
+  }
+
+  text
+}
+
+fn erase_line(sector: Span) -> Text { "erase  {extent(sector)}\n" }
+
+fn write_line(segment: Segment) -> Text { "write  {extent(segment.span())}\n" }
+
+fn keep_line(area: Protected) -> Text { "keep   {extent(area.span)}  {area.name}\n" }
 
 fn extent(span: Span) -> Text { "{span}  {"{span.size()}".pad_start(10)}" }
 
