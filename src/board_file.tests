@@ -29,6 +29,10 @@ test problem_in {
   "protects 0 1 trim"                => :unknown_line
   "protect 0 1"                      => :unknown_line
   "sectors 0 4 16K"                  => :unknown_line
+  "board Rev_2.1-b"                  => none
+  "board rév"                        => :bad_name
+  "protect 0 1 a/b"                  => :bad_name
+  "protect 0 1 c protect 4 1 d"      => :unknown_line
   "board a,b"                        => :bad_name
   "sectors 08000000 1 x 4"           => :bad_address
   "sectors 0 0 x 4"                  => :bad_count

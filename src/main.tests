@@ -198,6 +198,61 @@ test "plan prints one board's erases and writes" with scenarios {
   })
 }
 
+test "show and plan list every region, protected area and segment" with scenarios {
+  with_tool(() => {
+    write_file(
+      "boards",
+      """
+        board A
+          sectors 0x00 2 x 4
+          sectors 0x10 1 x 16
+          sectors 0x40 3 x 2
+          protect 0x41 3 serial
+          protect 0x04 2 trim
+        """,
+    )
+
+    expect run_command("build boards -p boot 0 A -p app 0x10 A -p app 0x1d A -o u")
+      == CommandResult {}
+    expect_output(
+      "show u",
+      """
+        BOARD  FLASH                  SECTORS  SECTOR SIZE  IMAGE OFFSET
+        A      0x00000000-0x00000007        2            4  0x00000000
+        A      0x00000010-0x0000001f        1           16  0x00000008
+        A      0x00000040-0x00000045        3            2  0x00000018
+
+        BOARD  PROTECTED              BYTES  NAME
+        A      0x00000041-0x00000043      3  serial
+        A      0x00000004-0x00000005      2  trim
+
+        BOARD  SEGMENT                BYTES  PAYLOAD
+        A      0x00000000-0x00000003      4        0
+        A      0x00000010-0x00000012      3        1
+        A      0x0000001d-0x0000001f      3        1
+
+        PAYLOAD  BYTES  CRC-32
+              0      4  70784370
+              1      3  c96e70cf
+        """,
+    )
+    expect_output(
+      "plan u A",
+      """
+        erase  0x00000000-0x00000003           4
+        erase  0x00000010-0x0000001f          16
+        write  0x00000000-0x00000003           4
+        write  0x00000010-0x00000012           3
+        write  0x0000001d-0x0000001f           3
+        keep   0x00000041-0x00000043           3  serial
+        keep   0x00000004-0x00000005           2  trim
+        A erases 2 sectors (20 bytes) and writes 3 segments (10 bytes)
+        """,
+    )
+    expect run_command("plan u a") == stopped(2, "u: no board is named \"a\": the boards are A")
+  })
+}
+
 test "a board with no pieces has nothing to do" with scenarios {
   with_tool(() => {
     expect run_command("build boards -p app 0x100 rev-a -o u") == CommandResult {}
@@ -245,6 +300,18 @@ test "an earlier image has to be the size of the board's flash" with scenarios {
     write_file("dump", "x".repeat(each(0, 15, 17)))
     expect run_command("apply u rev-a --before dump -o image")
       == stopped(2, "dump: an image of rev-a has to be 16 bytes")
+    expect read_file_bytes("image") is none
+  })
+}
+
+test "an earlier image that's missing, or is given twice, isn't guessed at" with scenarios {
+  with_tool(() => {
+    expect run_command(build_both) == CommandResult {}
+    expect run_command("apply u rev-a --before dump -o image")
+      == stopped(2, "dump: no such file or folder")
+
+    write_file("dump", "0123456789abcdef")
+    expect run_command("apply u rev-a --before boot --before dump -o image").exit_code == 2
     expect read_file_bytes("image") is none
   })
 }

@@ -28,6 +28,10 @@ test parse_address {
   "0xffffffff"  => 0xffff_ffff
   "0x100000000" => none
   "08000000"    => none
+  "07"          => none
+  "_07"         => none
+  "0x0"         => 0
+  "16K"         => none
   "-1"          => none
   "0x"          => none
   ""            => none
@@ -40,4 +44,23 @@ test parse_size {
   "K"                    => none
   "1KK"                  => none
   "9223372036854775807K" => none
+}
+
+test "a number reads back, however it's written" (number: u32, more_zeros: Bool) {
+  hex = Int(number).hex(if more_zeros { 20 } else { 1 })
+  word = each(
+    "{number}",
+    Int(number).with_commas().replace(",", "_"),
+    "0x{hex}",
+    "0x{hex.upper_ascii()}",
+  )
+  expect parse_address(word) == Int(number)
+  expect parse_size(word) == Int(number)
+  expect parse_size("{word}K") == Int(number) * 1024
+  expect parse_size("{word}M") == Int(number) * 1_048_576
+}
+
+test "a number that's too large is refused, and doesn't wrap" {
+  expect parse_size(each("0x1_0000_0000_0000_0001", "18446744073709551617", "0x1000_0000_0001M"))
+    is none
 }

@@ -17,7 +17,7 @@ def run(*arguments):
 
 
 def read_update(file):
-    """Returns each board's (address, payload number) pairs, and the payloads."""
+    """Returns each board's regions, protected areas and segments, and the payloads."""
     assert file[:8] == b"FWUP\0\0\0\1"
     assert zlib.crc32(file[:-4]) == int.from_bytes(file[-4:], "big")
     at = 8
@@ -35,9 +35,9 @@ def read_update(file):
 
     def board():
         name = take(number(8)).decode()
-        each(lambda: (number(4), number(8), number(8)))
-        each(lambda: (take(number(8)), number(4), number(8)))
-        return name, each(lambda: (number(4), number(8)))
+        regions = each(lambda: (number(4), number(8), number(8)))
+        protected = each(lambda: (take(number(8)), number(4), number(8)))
+        return name, (regions, protected, each(lambda: (number(4), number(8))))
 
     def payload():
         data = take(number(8))
@@ -54,6 +54,7 @@ Path("boards.txt").write_text("".join(f"""
       sectors 0 256 x 4K
       protect 0xff000 256 calibration
       sectors {EXTERNAL} 0x80000 x 256
+      protect {EXTERNAL} 4K radio-trim
 """ for name in BOARDS))
 
 # Every board gets one large piece, and a tenth of many small ones that overlap it and agree.
@@ -71,7 +72,9 @@ run("build", "boards.txt", *options, "--out", "update.fwu")
 
 tables, payloads = read_update(Path("update.fwu").read_bytes())
 assert list(tables) == BOARDS and len(payloads) == len(pieces)
-for name, rows in tables.items():
+for name, (regions, protected, rows) in tables.items():
+    assert regions == [(0, MIB, 4096), (EXTERNAL, 128 * MIB, 256)]
+    assert protected == [(b"calibration", 0xFF000, 256), (b"radio-trim", EXTERNAL, 4096)]
     meant = [(address, data) for address, data, boards in pieces if name in boards]
     assert [(address, payloads[n]) for address, n in rows] == sorted(meant, key=lambda pair: pair[0])
 
