@@ -5,6 +5,7 @@
 - **Does a board that no piece names make the update wrong?** Taken as no: it's in the update, with nothing to erase or write.
 - **Should overlapping pieces be merged?** Taken as no, since a board receives "exactly the segments meant for it". A bootloader for flash that can't be programmed twice has to skip the bytes that it has already written.
 - **Does a lone carriage return end a line of the board file?** Taken as unknown: a comment that goes on after one is refused, since the rest may be a `protect` line. The same goes for a vertical tab, a form feed, U+0085, U+2028 and U+2029.
+- **What should happen if the disk fails just after the output was replaced?** Rule 7 doesn't hold there: if only the last sync of the folder fails, the exit code is 3 and the output is the whole new file. Taken as the lesser harm, since putting the old one back needs the same disk, and exit code 0 would promise a file that a power cut could undo.
 
 ## Rules that must always hold
 1. An update never erases a sector that holds a protected byte, so my factory calibration survives.
@@ -18,8 +19,10 @@
 ## Other rules
 - A protected byte has to be in a sector, since a mistyped address would leave the real calibration unprotected.
 - A board needs at least one sector, and its sectors can't overlap. Its lines may come in any order.
+- Protected areas may overlap, or share a name.
 - Names are ASCII letters, digits, `-`, `_` and `.`, and case matters. Two boards can't share a name.
 - A decimal with a leading zero is refused, since it's probably hex that has lost its `0x`. Underscores in a number are ignored.
+- `--out` or `--before` given twice is refused.
 - An empty piece is refused, and so is a build with no pieces.
 - A board that's listed twice for one piece gets it once. A piece that's given twice is two segments.
 - A sector is erased even if the piece's bytes there are all 0xFF, or are what it already holds.

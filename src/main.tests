@@ -146,6 +146,25 @@ test "whatever fails, the update is the old one or the new one" with scenarios {
   with_tool(() => check_all_or_nothing(build_both))
 }
 
+// The last step syncs the folder, once the new file has its name. See the open question in
+// NOTES.md.
+test "a failing disk leaves the old update, unless only the last sync fails" with scenarios {
+  with_tool(() => {
+    expect run_command(build_both) == CommandResult {}
+    new_update = read_file_bytes("u") else panic("the update was saved")
+    write_file("u", "old")
+
+    // A save goes on if it can't give the new file the old one's permissions.
+    (set_permissions, last_sync, after_the_end) = (1, 5, 6)
+    step = each(0..=after_the_end)
+    scenarios.main_host().edit_disk((edit disk) => disk.failing_changes = [step])
+    is_saved = step == set_permissions or step == after_the_end
+    expect run_command(build_both).exit_code == if is_saved { 0 } else { 3 }
+    expect read_file_bytes("u")
+      == if is_saved or step == last_sync { new_update } else { copy "old".bytes }
+  })
+}
+
 fn expect_output(arguments: Str, lines: Str) {
   expect run_command(arguments) == CommandResult { stdout: "{lines}\n" }
 }
