@@ -107,7 +107,6 @@ fn build(boards_file: cli.File, options: Build) {
   out = options.out.path()
   protect_input(boards_file, out)
   for i, (file, _, _) in options.pieces {
-    invariant is_apart(boards_file.path(), out)
     invariant every piece in options.pieces[..i] { is_apart(piece.0.path(), out) }
 
     protect_input(file, out)
@@ -199,15 +198,7 @@ fn read_pieces(given: Pieces) -> List<Piece> {
       and every i, piece in result { is_piece_from(piece, given[i].0, given[i].1, given[i].2) }
   }
 
-  var pieces = List<Piece>()
-  for done, (file, address, names) in given {
-    invariant pieces.size == done
-    invariant every i, piece in pieces { is_piece_from(piece, given[i].0, given[i].1, given[i].2) }
-
-    pieces.push(read_piece(file, address, names))
-  }
-
-  pieces
+  given.map(((file, address, names)) => read_piece(file, address, names))
 }
 
 fn read_piece(file: cli.File, address_word: Str, board_names: Str) -> Piece {
