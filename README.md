@@ -68,10 +68,17 @@ A board's regions and segments are in order of address. To install an update, er
 - A file is only accepted if it's, byte for byte, the encoding of the tables that were read from it, so a malformed one is refused even with a good checksum.
 - A command that's refused, or has a mistake in its input, writes no file. Nor do `show` and `plan`. `build` and `apply` write only `--out`, and only once the system has said that it's none of the files that they read.
 
-These are only tested:
-- Turning a word into a number, and that a valid board file is accepted.
-- Splitting the command line into its options.
-- The text that's printed, and that the file has the layout above.
-- That an output is replaced whole or not at all.
+The proofs stop here:
+- An update that's read from a file is judged by the memory map in that file, and not by your board file.
+- They're about commands that finish, and not one that runs out of memory. An overflow or a bad index is either ruled out or checked at run time.
+- They don't cover another program that changes the files or their names while a command runs.
 
-The tests include a byte-by-byte model of the rules, run against the whole command, and a separate reader of the update file in test/large.py.
+These are only tested:
+- Turning a word into a number, which names are allowed, and splitting the command line into its options.
+- That a valid board file or command is accepted.
+- That a comment can't hide a line after the other line breaks, such as a form feed or U+2028.
+- What each line of a plan says, its totals, and all that `show` and the error messages print.
+- That the encoding is the layout above.
+- That the bytes to be saved reach the disk, whole or not at all.
+
+The tests include a byte-by-byte model of the rules, run against the whole command on boards with up to three protected areas, and a separate reader of the update file in test/large.py.
