@@ -1,4 +1,6 @@
 // These tests run the real main on a simulated machine.
+import sim
+import tasks
 import server/scenarios {
   CommandResult, check_all_or_nothing, read_file, read_file_bytes, run_command, write_file,
 }
@@ -402,3 +404,36 @@ test "build, plan and apply agree with the model" (left: Chip, right: Chip, part
 
 // Differs from every byte of the model's pieces, and from an erased byte.
 fn old_byte(address: Int) -> u8 { u8(200 + address % 50) }
+
+// ## Memory
+
+const kib = 1 << 10
+const out_of_memory: u8 = 102
+
+// Each command that the scene runs is stopped if it holds more than `memory` bytes.
+fn with_memory(memory: Int, files: [(Text, List<u8>)], scene: fn()) {
+  sim.allow_panics(1)
+  scenarios.run(
+    () => tasks.isolated(limits: tasks.Limits { memory }, main) catch _ { out_of_memory },
+    autostart: false,
+    files: files.map(file => (file.0[..], file.1[..])),
+    scene,
+  )
+}
+
+test "a file that's placed at many addresses is only held once" with scenarios {
+  with_memory(4096 * kib, [("font", List.filled(256 * kib, u8(7)))], () => {
+    write_file("boards", "board a\nsectors 0 40 x 1M")
+    pieces = List.filled_by(40, i => "-p font {i * 1024 * kib} a").join(" ")
+    expect run_command("build boards {pieces} -o u") == CommandResult {}
+  })
+}
+
+test "memory that's erased a byte at a time takes no more room than flash" with scenarios {
+  with_memory(4096 * kib, [("font", List.filled(512 * kib, u8(7)))], () => {
+    write_file("boards", "board a\nsectors 0 0x80000 x 1")
+    expect run_command("build boards -p font 0 a -o u") == CommandResult {}
+    expect run_command("show u").exit_code == 0
+    expect run_command("apply u a -o image") == CommandResult {}
+  })
+}
