@@ -1,5 +1,4 @@
 // These tests run the real main on a simulated machine.
-import sim
 import tasks
 import server/scenarios {
   CommandResult, check_all_or_nothing, read_file, read_file_bytes, run_command, write_file,
@@ -412,7 +411,6 @@ const out_of_memory: u8 = 102
 
 // Each command that the scene runs is stopped if it holds more than `memory` bytes.
 fn with_memory(memory: Int, files: [(Text, List<u8>)], scene: fn()) {
-  sim.allow_panics(1)
   scenarios.run(
     () => tasks.isolated(limits: tasks.Limits { memory }, main) catch _ { out_of_memory },
     autostart: false,
@@ -435,5 +433,49 @@ test "memory that's erased a byte at a time takes no more room than flash" with 
     expect run_command("build boards -p font 0 a -o u") == CommandResult {}
     expect run_command("show u").exit_code == 0
     expect run_command("apply u a -o image") == CommandResult {}
+  })
+}
+
+// Ways to ask for much work with few bytes: one piece many times over, and tiny sectors.
+data Load { source: Source, copies: Copies, placing: Placing, sector_size: SectorSize }
+type Source = one_file | equal_files
+type Copies = Int where 1 <= it <= 40
+type Placing = side_by_side | on_top_of_each_other | on_a_board_each
+
+table SectorSize | bytes: Int {
+  byte           | 1
+  word           | 8
+  page           | 256
+  block          | 64 * kib
+}
+
+test "a command's memory is in proportion to the update and the image" (load: Load) with scenarios {
+  size = 64 * kib
+  (flash_size, sector_size) = (load.copies * size, load.sector_size.bytes)
+  var files = List<(Text, List<u8>)>(), boards = "", build = "build boards -o u"
+  for i in 0..load.copies {
+    boards.add("board b{i}\nsectors 0 {flash_size / sector_size} x {sector_size}\n")
+    files.push(("p{i}", List.filled(size, u8(7))))
+    file = if load.source is :one_file { 0 } else { i }
+    address = if load.placing is :on_top_of_each_other { 0 } else { i * size }
+    board = if load.placing is :on_a_board_each { i } else { 0 }
+    build.add(" -p p{file} {address} b{board}")
+  }
+
+  files.push(("boards", copy boards.bytes))
+
+  // The update holds the piece once. The limit also counts a list's spare room, which is never
+  // touched, and what every command needs to start. So it's above what the README says.
+  for_update = 4 * size + 256 * kib
+  var built = List<u8>()
+  with_memory(for_update, files, () => {
+    expect run_command(build) == CommandResult {}
+    expect run_command("show u").exit_code == 0
+    built = read_file_bytes("u") else panic("the update was saved")
+  })
+
+  // The image isn't kept, since the fake disk's copy would count as the command's memory.
+  with_memory(for_update + flash_size, [("u", built)], () => {
+    expect run_command("apply u b0 -o /dev/null") == CommandResult {}
   })
 }
