@@ -9,6 +9,7 @@ import ./numbers
 import ./report
 import ./segment { Payload, Segment }
 import ./span { address_count, address_text }
+import ./tables { Pool }
 import ./target { Refusal, Target }
 import ./update { Piece, UnknownBoard, Update }
 import ./update_file { Loaded }
@@ -198,10 +199,11 @@ fn read_pieces(given: Pieces) -> List<Piece> {
       and every i, piece in result { is_piece_from(piece, given[i].0, given[i].1, given[i].2) }
   }
 
-  given.map(((file, address, names)) => read_piece(file, address, names))
+  var pool = Pool()
+  given.map(((file, address, names)) => read_piece(file, address, names, edit pool))
 }
 
-fn read_piece(file: cli.File, address_word: Str, board_names: Str) -> Piece {
+fn read_piece(file: cli.File, address_word: Str, board_names: Str, edit pool: Pool) -> Piece {
   claim if succeeds { is_piece_from(result, file, address_word, board_names) }
 
   name = file.text()
@@ -215,7 +217,8 @@ fn read_piece(file: cli.File, address_word: Str, board_names: Str) -> Piece {
 
   // An empty piece is most likely what a failed build left behind.
   if bytes.is_empty() { fail bad_input("{name}: it's empty") }
-  segment = Segment.of(address, Payload.of(bytes)) else panic("the read was limited to what fits")
+  payload = pool.share(Payload.of(bytes))
+  segment = Segment.of(address, payload) else panic("the read was limited to what fits")
   Piece { name, segment, boards: board_names.split(',').map(each => copy each) }
 }
 

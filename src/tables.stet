@@ -40,11 +40,21 @@ pub spec fn rows_describe(rows: [Row], payloads: [Payload], segments: [Segment])
 // ## Packing
 
 // The payloads that have been seen so far. `numbers` finds one by its contents.
-type Pool { payloads: List<Payload> = [], numbers: Map<Payload, Size> = Map() }
+pub type Pool { payloads: List<Payload> = [], numbers: Map<Payload, Size> = Map() }
   claim every number, payload in @payloads { @numbers.get(payload) == number }
   claim every payload, number in @numbers {
     number < @payloads.size and @payloads[number] == payload
   }
+
+pub fn Pool.new() -> Pool { Pool {} }
+
+// Returns the pool's own copy of these bytes, so that equal payloads are only held once.
+pub fn Pool.share(edit self, payload: Payload) -> Payload {
+  claim result == payload
+
+  number = @number_for(payload)
+  @payloads[number]
+}
 
 fn Pool.number_for(edit self, payload: Payload) -> Size {
   claim (old @payloads).is_prefix_of(@payloads)
@@ -77,7 +87,7 @@ pub fn pack(update: Update) -> Tables {
     every i in 0..j { result.payloads[i] != payload }
   }
 
-  var pool = Pool {}, entries = List<Entry>()
+  var pool = Pool(), entries = List<Entry>()
   for target in update.targets {
     entries.push(Entry { board: target.board, rows: pool.rows_for(target.segments) })
   }
