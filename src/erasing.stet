@@ -13,6 +13,10 @@ pub spec fn must_erase(board: Board, segments: [Segment], sector: Span) -> Bool 
   }
 }
 
+pub spec fn is_erased(board: Board, segments: [Segment], address: Int) -> Bool {
+  any sector: Span { must_erase(board, segments, sector) and sector.has(address) }
+}
+
 // Each span ends before the next one starts, so none is repeated.
 pub spec fn are_apart(spans: [Span]) -> Bool {
   every j in 0..spans.size {
@@ -73,14 +77,79 @@ fn extend_plan(edit sectors: List<Span>, board: Board, span: Span) {
   }
 }
 
-// Returns the first of the sectors that has a byte of `span`.
-pub fn first_overlapping(sectors: [Span], span: Span) -> Span? {
-  proved require are_apart(sectors)
-  claim if result is some(found) { sectors.has(found) and found.overlaps(span) }
-  claim if result is none {
-    every sector in sectors { not sector.overlaps(span) }
+// Returns the addresses that are erased, as spans of whole sectors. There are no more of those than
+// segments, whereas a plan can have a sector for every byte.
+pub fn stretches(board: Board, segments: [Segment]) -> List<Span> {
+  proved require are_in_order(segments), fit_in_flash(board, segments)
+  claim every address: Int {
+    result.any(stretch => stretch.has(address)) == is_erased(board, segments, address)
   }
 
-  sector = try sectors.get(sectors.partition_point(each => each.end <= span.start))
-  if sector.overlaps(span) { sector } else { none }
+  claim are_apart(result) and result.size <= segments.size
+
+  var found = List<Span>()
+  for i, segment in segments {
+    invariant are_apart(found) and found.size <= i
+    invariant every address: Int {
+      found.any(stretch => stretch.has(address)) == is_erased(board, segments[..i], address)
+    }
+
+    // No later segment erases anything below the last stretch.
+    invariant if found.last() is some(last) {
+      every sector: Span {
+        if board.has_sector(sector) and segments[i - 1].address < sector.end {
+          last.start <= sector.start
+        }
+      }
+    }
+
+    under = sectors_under(board, segment.span())
+    prove every address: Int {
+      is_erased(board, segments[..i + 1], address)
+        == (is_erased(board, segments[..i], address) or under.has(address))
+    }
+
+    if edit found.last() is some(last) and under.start <= last.end {
+      last.end = max(last.end, under.end)
+    } else {
+      found.push(under)
+    }
+  }
+
+  found
+}
+
+// Widens a span to the edges of its first and last sectors.
+fn sectors_under(board: Board, span: Span) -> Span {
+  proved require is_all_flash(board.regions, span)
+  claim board.sector_at(span.start) is some(first) and result.start == first.start
+  claim every sector: Span {
+    if board.has_sector(sector) and span.start < sector.end { result.start <= sector.start }
+  }
+
+  claim every address: Int {
+    result.has(address) == any sector: Span {
+      board.has_sector(sector) and sector.overlaps(span) and sector.has(address)
+    }
+  }
+
+  first = board.sector_at(span.start) else panic("the span is all in flash")
+  last = board.sector_at(span.end - 1) else panic("the span is all in flash")
+  prove every address in span.start..span.end {
+    board.sector_at(address) is some(sector) and board.has_sector(sector) and sector.has(address)
+  }
+
+  Span { start: first.start, end: last.end }
+}
+
+// Returns the first of the spans that has a byte of `window`.
+pub fn first_overlapping(spans: [Span], window: Span) -> Span? {
+  proved require are_apart(spans)
+  claim if result is some(found) { spans.has(found) and found.overlaps(window) }
+  claim if result is none {
+    every span in spans { not span.overlaps(window) }
+  }
+
+  span = try spans.get(spans.partition_point(each => each.end <= window.start))
+  if span.overlaps(window) { span } else { none }
 }

@@ -26,3 +26,13 @@ test "a span is looked up among the sectors" {
   expect first_overlapping(sectors, span(20, 33)) == span(32, 48)
   expect first_overlapping(sectors, span(19, 33)) == span(16, 20)
 }
+
+test "sectors that touch are one stretch, whichever segments they're under" {
+  segments = [
+    segment_at(17, "a"),
+    segment_at(21, "bcdefghijklm"),
+    segment_at(24, "e"),
+    segment_at(75, "y"),
+  ]
+  expect stretches(small_board(), segments) == [span(16, 48), span(70, 76)]
+}

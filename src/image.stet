@@ -1,7 +1,7 @@
 // What a board's flash holds after an update. An image has the board's regions one after another,
 // without the gaps between them, which can be gigabytes wide.
 import ./board { Board, Region }
-import ./erasing { must_erase }
+import ./erasing { is_erased }
 import ./segment { Segment, all_agree }
 import ./span { Span }
 import ./target { Target }
@@ -33,17 +33,11 @@ pub spec fn is_written(segments: [Segment], address: Int) -> Bool {
   any segment in segments { segment.writes(address) }
 }
 
-pub spec fn is_erased(target: Target, address: Int) -> Bool {
-  any sector: Span {
-    must_erase(target.board, target.segments, sector) and sector.has(address)
-  }
-}
-
 // Says whether the update turns the byte `before` at this address into `after`.
 pub spec fn becomes(target: Target, address: Int, before: u8, after: u8) -> Bool {
   if is_written(target.segments, address) {
     has_written_byte(target.segments, address, after)
-  } else if is_erased(target, address) {
+  } else if is_erased(target.board, target.segments, address) {
     after == 0xff
   } else {
     after == before
@@ -84,7 +78,7 @@ pub fn apply(target: Target, edit image: [u8]) {
     }
   }
 
-  sectors = target.erase_plan()
+  erased = target.erased_stretches()
   var offset = 0
   for done, region in target.board.regions {
     invariant offset == exact_size_of(regions[..done])
@@ -102,23 +96,22 @@ pub fn apply(target: Target, edit image: [u8]) {
     }
 
     end = offset + region.span.size()
-    erase(sectors, region.span, edit image[offset..end])
+    erase(erased, region.span, edit image[offset..end])
     write(target.segments, region.span, edit image[offset..end])
     offset = end
   }
 }
 
 // `bytes` holds the addresses of `window`, here and in `write`.
-fn erase(sectors: [Span], window: Span, edit bytes: [u8]) {
+fn erase(spans: [Span], window: Span, edit bytes: [u8]) {
   require bytes.size == window.size()
   claim every at in 0..bytes.size {
-    bytes[at]
-      == if sectors.any(sector => sector.has(window.start + at)) { 0xff } else { (old bytes)[at] }
+    bytes[at] == if spans.any(span => span.has(window.start + at)) { 0xff } else { (old bytes)[at] }
   }
 
-  for sector in sectors {
-    start = max(sector.start, window.start)
-    end = min(sector.end, window.end)
+  for span in spans {
+    start = max(span.start, window.start)
+    end = min(span.end, window.end)
     if start < end {
       bytes[start - window.start..end - window.start].fill(erased_byte)
     }

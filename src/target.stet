@@ -1,7 +1,7 @@
 // One board's share of an update. A Target that breaks a rule can't be made, whether it comes from
 // pieces or from a file.
 import ./board { Board, Protected, first_gap }
-import ./erasing { are_apart, fit_in_flash, must_erase }
+import ./erasing { are_apart, fit_in_flash, is_erased, must_erase }
 import ./segment { Segment, all_agree, are_in_order, find_conflict }
 import ./span { Address, Span, address_text }
 
@@ -70,10 +70,19 @@ fn find_hazard(board: Board, segments: [Segment]) -> Hazard? {
 
   if find_conflict(segments) is some(address) { return :conflict(address) }
 
-  erased = erasing.plan(board, segments)
+  erased = erasing.stretches(board, segments)
   for area in board.protected {
-    if erasing.first_overlapping(erased, area.span) is some(sector) {
+    if erasing.first_overlapping(erased, area.span) is some(stretch) {
+      sector = board.sector_at(max(stretch.start, area.span.start))
+        else panic("a protected byte is in flash")
       return :erases_protected(sector, area)
+    }
+
+    // If a sector and the area shared a byte, the later of their first bytes would be one.
+    prove every sector: Span {
+      if must_erase(board, segments, sector) and sector.overlaps(area.span) {
+        is_erased(board, segments, max(sector.start, area.span.start))
+      }
     }
   }
 
@@ -106,4 +115,29 @@ pub fn Target.erase_plan(self) -> List<Span> {
   }
 
   sectors
+}
+
+// Returns the same addresses as `erase_plan`, with neighboring sectors joined.
+pub fn Target.erased_stretches(self) -> List<Span> {
+  claim every address: Int {
+    result.any(stretch => stretch.has(address)) == is_erased(@board, @segments, address)
+  }
+
+  claim are_apart(result)
+
+  // No protected byte is erased, or even written to.
+  claim every area in @board.protected {
+    every address in area.span.start..area.span.end {
+      not result.any(stretch => stretch.has(address))
+        and not @segments.any(segment => segment.writes(address))
+    }
+  }
+
+  prove every segment in @segments {
+    every address in segment.address..segment.end() {
+      @board.sector_at(address) is some(sector) and must_erase(@board, @segments, sector)
+    }
+  }
+
+  erasing.stretches(@board, @segments)
 }

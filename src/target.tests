@@ -33,3 +33,8 @@ test "a target's plan has the sectors of all its segments" {
   target = Target.new(small_board(), [segment_at(17, "a"), segment_at(69, "bc")])
   expect target.erase_plan() == [span(16, 20), span(64, 70), span(70, 76)]
 }
+
+test "a refusal names the protected sector, and not the others that are erased with it" {
+  expect hazard_of(16, "x".repeat(20))
+    == :erases_protected(span(20, 24), Protected { name: "trim", span: span(23, 24) })
+}
