@@ -1,6 +1,7 @@
 #!/usr/bin/env python3
 # Checks that the built program, $PROGRAM, takes time in proportion to its input. It runs in an empty
 # folder. Each command here needs well under a second.
+import itertools
 import os
 import resource
 import subprocess
@@ -8,20 +9,39 @@ from pathlib import Path
 
 CPU_SECONDS = 5
 SECTORS = 1 << 18
+SECTOR_SIZE = 16
+HALF = SECTORS * SECTOR_SIZE // 2  # Pieces go in the first half, and the second is protected.
 
 
-def run(*arguments):
+def run(case, *arguments):
     finished = subprocess.run(
         [os.environ["PROGRAM"], *arguments],
         stdout=subprocess.DEVNULL,
         preexec_fn=lambda: resource.setrlimit(resource.RLIMIT_CPU, (CPU_SECONDS, CPU_SECONDS)),
     )
-    assert finished.returncode == 0, f"{arguments[0]} failed, or ran for {CPU_SECONDS} s"
+    assert finished.returncode == 0, f"{arguments[0]} failed, or ran for {CPU_SECONDS} s, with {case}"
 
 
 # A board file that a script wrote may have a line for each sector.
-Path("boards.txt").write_text("board a\n" + "".join(f"sectors {n * 256} 1 x 256\n" for n in range(SECTORS)))
-Path("piece").write_bytes(b"x")
-pieces = [word for n in range(0, SECTORS, 16) for word in ("-p", "piece", str(n * 256), "a")]
-run("build", "boards.txt", *pieces, "--out", "update.fwu")
-run("apply", "update.fwu", "a", "--out", "image")
+sectors = {
+    "one sectors line": [f"sectors 0 {SECTORS} x {SECTOR_SIZE}"],
+    "many sectors lines": [f"sectors {at} 1 x {SECTOR_SIZE}" for at in range(0, 2 * HALF, SECTOR_SIZE)],
+}
+protected = {
+    "one protect line": [f"protect {HALF} {HALF} trim"],
+    "many protect lines": [f"protect {at} 1 trim" for at in range(HALF, 2 * HALF, SECTOR_SIZE)],
+}
+
+Path("large").write_bytes(b"x" * HALF)
+Path("small").write_bytes(b"x")
+large = ["-p", "large", "0", "a"]
+small = [word for at in range(0, HALF, 8 * SECTOR_SIZE) for word in ("-p", "small", str(at), "a")]
+pieces = {"one large piece": large, "many small pieces": small, "small pieces on a large one": large + small}
+
+# Work that grows as the product of any two of these counts runs out of time in one of the cases.
+for case in itertools.product(sectors, protected, pieces):
+    Path("boards.txt").write_text("\n".join(["board a", *sectors[case[0]], *protected[case[1]]]))
+    run(case, "build", "boards.txt", *pieces[case[2]], "--out", "update.fwu")
+    run(case, "show", "update.fwu")
+    run(case, "plan", "update.fwu", "a")
+    run(case, "apply", "update.fwu", "a", "--out", "image")
