@@ -142,14 +142,13 @@ fn sectors_under(board: Board, span: Span) -> Span {
   Span { start: first.start, end: last.end }
 }
 
-// Returns the first of the spans that has a byte of `window`.
-pub fn first_overlapping(spans: [Span], window: Span) -> Span? {
+// Returns the spans that have a byte of `window`.
+pub fn overlapping(spans: [Span], window: Span) -> [Span] {
   proved require are_apart(spans)
-  claim if result is some(found) { spans.has(found) and found.overlaps(window) }
-  claim if result is none {
-    every span in spans { not span.overlaps(window) }
+  claim every span: Span {
+    result.has(span) == (spans.has(span) and span.overlaps(window))
   }
 
-  span = try spans.get(spans.partition_point(each => each.end <= window.start))
-  if span.overlaps(window) { span } else { none }
+  rest = spans[spans.partition_point(span => span.end <= window.start)..]
+  rest[..rest.partition_point(span => span.start < window.end)]
 }

@@ -22,9 +22,9 @@ test "a sector that segments share is listed once, and those between segments ar
 
 test "a span is looked up among the sectors" {
   sectors = [span(16, 20), span(32, 48)]
-  expect first_overlapping(sectors, span(20, 32)) is none
-  expect first_overlapping(sectors, span(20, 33)) == span(32, 48)
-  expect first_overlapping(sectors, span(19, 33)) == span(16, 20)
+  expect overlapping(sectors, span(20, 32)) == []
+  expect overlapping(sectors, span(20, 33)) == [span(32, 48)]
+  expect overlapping(sectors, span(19, 33)) == sectors
 }
 
 test "sectors that touch are one stretch, whichever segments they're under" {

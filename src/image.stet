@@ -79,7 +79,10 @@ pub fn apply(target: Target, edit image: [u8]) {
   }
 
   erased = target.erased_stretches()
-  var offset = 0
+  segments = target.segments
+
+  // A region only looks at the segments that have started and haven't yet ended.
+  var offset = 0, started = 0, current = List<Segment>()
   for done, region in target.board.regions {
     invariant offset == exact_size_of(regions[..done])
     invariant every at in offset..image.size { image[at] == (old image)[at] }
@@ -95,9 +98,20 @@ pub fn apply(target: Target, edit image: [u8]) {
       }
     }
 
+    invariant 0 <= started <= segments.size and every segment in current { segments.has(segment) }
+    invariant every segment in segments[..started] {
+      current.has(segment) or (done > 0 and segment.end() <= regions[done - 1].span.end)
+    }
+
+    while started < segments.size and segments[started].address < region.span.end {
+      current.push(segments[started])
+      started += 1
+    }
+
     end = offset + region.span.size()
-    erase(erased, region.span, edit image[offset..end])
-    write(target.segments, region.span, edit image[offset..end])
+    erase(erasing.overlapping(erased, region.span), region.span, edit image[offset..end])
+    write(current, region.span, edit image[offset..end])
+    current.retain(segment => segment.end() > region.span.end)
     offset = end
   }
 }

@@ -72,9 +72,11 @@ fn find_hazard(board: Board, segments: [Segment]) -> Hazard? {
 
   erased = erasing.stretches(board, segments)
   for area in board.protected {
-    if erasing.first_overlapping(erased, area.span) is some(stretch) {
-      sector = board.sector_at(max(stretch.start, area.span.start))
-        else panic("a protected byte is in flash")
+    if erasing.overlapping(erased, area.span).first() is some(stretch) {
+      address = max(stretch.start, area.span.start)
+      prove erased.has(stretch) and stretch.has(address) and area.span.has(address)
+      prove is_erased(board, segments, address)
+      sector = board.sector_at(address) else panic("a protected byte is in flash")
       return :erases_protected(sector, area)
     }
 
