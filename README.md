@@ -44,7 +44,9 @@ The last of those prints:
 
 The image that `apply` writes has all of the board's sectors in order of address, with no gaps, and `show` gives the offset of each run of them. It starts from blank flash (0xFF), or from an image of the same layout that you pass as `--before IMAGE`. Without that, the image has no calibration, so don't write it to a real board whole.
 
-The exit code is 1 for an update that's refused or damaged, 2 for a mistake in the arguments or the input files, and 3 if the output couldn't be written. After a 3, the output is the old file, or the whole new one if only the disk's last sync failed. Files are held in memory, so allow about twice the size of the update, plus the image.
+The exit code is 1 for an update that's refused or damaged, 2 for a mistake in the arguments or the input files, and 3 if the output couldn't be written. After a 3, the output is the old file, or the whole new one if only the disk's last sync failed. A command that's killed while it saves may leave a hidden file beside the output, which the next save removes.
+
+Files are held in memory, so allow about twice the size of the update, plus the image. `plan` also needs about 60 bytes for each sector that it lists.
 
 ## The update file
 Numbers are big-endian. An `address` or a `crc` has 4 bytes, and a `number` has 8. A `list` is a number and then that many items. Names and data are lists of bytes. The CRC-32 is zlib's. It shows damage, and is no signature.
@@ -78,6 +80,8 @@ These are only tested:
 - That a valid board file or command is accepted.
 - That a comment can't hide a line after the other line breaks, such as a form feed or U+2028.
 - What each line of a plan says, its totals, and all that `show` and the error messages print.
+- Which exit code a command ends with.
+- That time and memory stay in proportion to the pieces, the board file and the output.
 - That the encoding is the layout above.
 - That the bytes to be saved reach the disk, whole or not at all.
 
