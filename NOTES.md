@@ -1,13 +1,7 @@
 # Notes
 
 ## Open questions about the spec
-- **Should the rest of an erased sector be kept?** Taken as no: a byte that shares a sector with a piece, and that no piece writes, ends up as 0xFF.
-- **Does a board that no piece names make the update wrong?** Taken as no: it's in the update, with nothing to erase or write.
-- **Should overlapping pieces be merged?** Taken as no, since a board receives "exactly the segments meant for it". A bootloader for flash that can't be programmed twice has to skip the bytes that it has already written.
-- **Does a lone carriage return end a line of the board file?** Taken as unknown: a comment that goes on after one is refused, since the rest may be a `protect` line. The same goes for a form feed. A vertical tab, U+0085, U+2028 or U+2029 is refused anywhere in a comment.
-- **What should happen if the disk fails just after the output was replaced?** Rule 7 doesn't hold there: if only the last sync of the folder fails, the exit code is 3 and the output is the whole new file. Taken as the lesser harm, since putting the old one back needs the same disk, and exit code 0 would promise a file that a power cut could undo.
-- **Should `plan` and `apply` check an update against today's board file?** Taken as no: they trust the map in the update. So one that was built before a `protect` line was added is accepted, and erases that calibration. The alternative is an option that names the board file and refuses an update whose map differs.
-- **Should `apply` need `--before` on a board with protected bytes?** Taken as no: without it, the image has 0xFF where the calibration is, and there's no warning. Writing that image to a board whole would destroy the calibration. The alternative is to refuse unless `--before`, or a new `--blank`, is given.
+None.
 
 ## Rules that must always hold
 1. An update never erases a sector that holds a protected byte, so my factory calibration survives.
@@ -16,15 +10,24 @@
 4. The erase plan lists every sector that's written to, once, and no other.
 5. The memory image has my pieces where I put them, 0xFF in the rest of the erased sectors, and the old contents everywhere else.
 6. An update file reads back as the update that I built, and a damaged one is refused.
-7. A command that's refused, or fails, leaves my files as they were.
+7. A command that's refused prints no plan. One that's refused, or fails, leaves my files as they were, except that if only the last sync fails, the exit code is 3 and the output is the whole new file.
+8. With `--boards`, I never get a plan or an image that erases a sector with a byte which that file protects on my board.
+9. I never get an image that starts from blank flash for a board with a protected area, in the update or in the `--boards` file, unless I said `--blank`.
 
 ## Other rules
+- The rest of an erased sector becomes 0xFF: a byte that shares a sector with a piece, and that no piece writes, isn't kept.
+- A board that no piece names is in the update, with nothing to erase or write.
+- Overlapping pieces stay separate segments. A bootloader for flash that can't be programmed twice has to skip the bytes that it has already written.
+- A comment that goes on after a lone carriage return or a form feed is refused, since the rest may be a `protect` line. A vertical tab, U+0085, U+2028 or U+2029 is refused anywhere in a comment.
 - A protected byte has to be in a sector, since a mistyped address would leave the real calibration unprotected.
 - A board needs at least one sector, and its sectors can't overlap. Its lines may come in any order.
 - Protected areas may overlap, or share a name.
 - Names are ASCII letters, digits, `-`, `_` and `.`, and case matters. Two boards can't share a name.
 - A decimal with a leading zero is refused, since it's probably hex that has lost its `0x`. Underscores in a number are ignored.
-- `--out` or `--before` given twice is refused.
+- `--out`, `--before`, `--blank` or `--boards` given twice is refused.
+- `plan` and `apply` report only the first problem, in this order: the arguments (such as `--before` with `--blank`, or an `--out` that's an input), the update and its own map, a mistake or a missing board in the `--boards` file, sectors that differ, an area of that file's that would be erased, and last a wrong `--before` image or the lack of both `--before` and `--blank`.
+- The message that asks for `--before` or `--blank` names the board's first protected area in the update, or else its first in the `--boards` file.
+- A `--before` image is taken as it is, even if its protected bytes are all 0xFF.
 - An empty piece is refused, and so is a build with no pieces.
 - A board that's listed twice for one piece gets it once. A piece that's given twice is two segments.
 - A sector is erased even if the piece's bytes there are all 0xFF, or are what it already holds.
