@@ -68,6 +68,10 @@ pub spec fn Board.has_sector(self, sector: Span) -> Bool {
   any region in @regions { region.has_sector(sector) }
 }
 
+pub spec fn have_same_sectors(a: Board, b: Board) -> Bool {
+  every sector: Span { a.has_sector(sector) == b.has_sector(sector) }
+}
+
 pub spec fn are_named_apart(boards: [Board]) -> Bool {
   every j in 0..boards.size {
     every i in 0..j { boards[i].name != boards[j].name }
@@ -121,6 +125,30 @@ fn Region.sector_at(self, address: Address) -> Span {
 
   start = address - (address - @span.start) % @sector_size
   Span { start, end: start + @sector_size }
+}
+
+// It doesn't matter how the sectors are split into regions, and they're never listed.
+pub fn Board.has_same_sectors(self, other: Board) -> Bool {
+  claim result == have_same_sectors(self, other)
+
+  other.regions.all(region => @has_sectors_of(region))
+    and @regions.all(region => other.has_sectors_of(region))
+}
+
+fn Board.has_sectors_of(self, wanted: Region) -> Bool {
+  claim result == every sector: Span {
+    if wanted.has_sector(sector) { @has_sector(sector) }
+  }
+
+  // Two regions that share one sector share the rest, until either of them ends.
+  var next = wanted.span.start
+  while next < wanted.span.end {
+    region = region_at(@regions, next) else return false
+    if region.sector_at(next) != wanted.sector_at(next) { return false }
+    next = region.span.end
+  }
+
+  true
 }
 
 fn region_at(regions: [Region], address: Address) -> Region? {

@@ -25,3 +25,30 @@ test "protected bytes may cross from one region to the next, but not a gap" {
     8,
   )
 }
+
+fn are_alike(a: List<Region>, b: List<Region>) -> Bool {
+  Board.new("a", a, []).has_same_sectors(Board.new("b", b, []))
+}
+
+test "sectors are the same however they're split into regions" {
+  expect are_alike([region(8, 4, 4)], [region(8, 1, 4), region(12, 3, 4)])
+  expect are_alike([region(8, 3, 4), region(20, 1, 4)], [region(8, 1, 4), region(12, 3, 4)])
+  expect are_alike([region(0, 1 << 32, 1)], [region(0, 5, 1), region(5, (1 << 32) - 5, 1)])
+}
+
+test "sectors differ if one is resized, moved, added or left out" {
+  changed: List<List<Region>> = [
+    [region(8, 2, 8)],
+    [region(8, 3, 4), region(20, 2, 2)],
+    [region(9, 4, 4)],
+    [region(4, 5, 4)],
+    [region(8, 5, 4)],
+    [region(8, 4, 4), region(64, 1, 4)],
+    [region(8, 1, 4), region(16, 2, 4)],
+  ]
+
+  for regions in changed {
+    expect not are_alike([region(8, 4, 4)], regions)
+    expect not are_alike(regions, [region(8, 4, 4)])
+  }
+}
