@@ -44,6 +44,12 @@ The last of those prints:
 
 The image that `apply` writes has all of the board's sectors in order of address, with no gaps, and `show` gives the offset of each run of them. It starts from blank flash (0xFF), or from an image of the same layout that you pass as `--before IMAGE`. Without that, the image has no calibration, so don't write it to a real board whole.
 
+An update is checked against the memory map that it was built with. To check an old one against today's board file as well, give `plan` or `apply` `--boards FILE`:
+
+    ./fwimage plan update.fwu rev-a --boards example/boards.txt
+
+The update is refused if that board's sectors differ in FILE, however its lines are split or ordered, or if it would erase a sector with a byte that FILE protects on that board. Otherwise the plan or the image is the same as without the option, and the `keep` lines are still the update's.
+
 The exit code is 1 for an update that's refused or damaged, 2 for a mistake in the arguments or the input files, and 3 if the output couldn't be written. After a 3, the output is the old file, or the whole new one if only the disk's last sync failed. A command that's killed while it saves may leave a hidden file beside the output, which the next save removes.
 
 Files are held in memory, so allow about twice the size of the update, plus the image. `plan` also needs about 60 bytes for each sector that it lists.

@@ -2,15 +2,16 @@
 import cli
 import io
 import system
-import ./board { Board, are_named_apart }
+import ./board { Board, are_named_apart, have_same_sectors }
 import ./board_file
+import ./erasing { is_erased }
 import ./image
 import ./numbers
 import ./report
 import ./segment { Payload, Segment }
 import ./span { address_count, address_text }
 import ./tables { Pool }
-import ./target { Refusal, Target }
+import ./target { Refusal, Target, spare }
 import ./update { Piece, UnknownBoard, Update }
 import ./update_file { Loaded }
 
@@ -18,7 +19,7 @@ import ./update_file { Loaded }
 type Command =
   | build(board_file: cli.File, Build)  // assemble pieces into an update
   | show(update: cli.File)  // check an update, and list its boards, segments and payloads
-  | plan(update: cli.File, board: Text)  // print the sectors that a board has to erase
+  | plan(update: cli.File, board: Text, Plan)  // print the sectors that a board has to erase
   | apply(update: cli.File, board: Text, Apply)  // write the flash image that the update leaves
 
 data Build {
@@ -28,7 +29,12 @@ data Build {
 
 type Pieces = List<(cli.File, Text, Text)> where it.size > 0, "is needed"
 
+data Plan {
+  boards: cli.File?,  // check the update against this board file too
+}
+
 data Apply {
+  boards: cli.File?,  // check the update against this board file too
   before: cli.File?,  // an image of the flash before the update, if it isn't blank
   out: cli.File,      // where to write the image
 }
@@ -39,7 +45,11 @@ Build is cli.Cli {
   pieces as "-p --piece FILE ADDRESS BOARDS", out as "-o --out UPDATE"
 }
 
-Apply is cli.Cli { before as "-b --before IMAGE", out as "-o --out IMAGE" }
+Plan is cli.Cli { boards as "--boards FILE" }
+
+Apply is cli.Cli {
+  boards as "--boards FILE", before as "-b --before IMAGE", out as "-o --out IMAGE"
+}
 
 table Outcome | exit_code: u8 {
   refused     | 1
@@ -53,8 +63,8 @@ data Stop { outcome: Outcome, message: Text }
 claim never uses files except [files.read, save]
 
 fn main() -> u8 {
-  // A command that's refused, or has a mistake, leaves every file as it was.
-  claim if result is 1 | 2 { save never called }
+  // A command that's refused, or has a mistake, leaves every file as it was, and prints no plan.
+  claim if result is 1 | 2 { save never called and print never called }
   claim before run(given) { cli.read<Command> returned given }
 
   command = cli.read<Command>("fwimage", reject_repeats: true) catch e { return cli.report(e) }
@@ -67,23 +77,26 @@ fn main() -> u8 {
 
 fn run(command: Command) {
   claim save.calls.size <= 1
-  claim if command is :show(_) | :plan(_, _) { save never called }
+  claim if command is :show(_) | :plan(_, _, _) { save never called }
   claim if succeeds and command is :build(_, _) | :apply(_, _, _) { save returned _ }
-  claim if fails Stop { outcome: :refused | :bad_input, .. } { save never called }
+  claim if fails Stop { outcome: :refused | :bad_input, .. } {
+    save never called and print never called
+  }
 
   // Each command gets the arguments as they were given.
   claim before build(file, options) { command == :build(file, options) }
+  claim before plan(file, board, options) { command == :plan(file, board, options) }
   claim before apply(file, board, options) { command == :apply(file, board, options) }
 
   // `plan` prints the plan of the board that was asked for.
-  claim if succeeds and command is :plan(file, board) {
+  claim if succeeds and command is :plan(file, board, _) {
     last read_target(file, board) returned target and print(report.plan(target)) returned _
   }
 
   match command {
     :build(boards, options) => build(boards, options)
     :show(file) => print(report.contents(read_update(file).tables))
-    :plan(file, board) => print(report.plan(read_target(file, board)))
+    :plan(file, board, options) => plan(file, board, options)
     :apply(file, board, options) => apply(file, board, options)
   }
 }
@@ -118,9 +131,24 @@ fn build(boards_file: cli.File, options: Build) {
   save(out, update_file.encode(assemble(boards, pieces)))
 }
 
+fn plan(file: cli.File, board: Str, options: Plan) {
+  // With --boards, the plan that's printed has passed the check against that file.
+  claim before print(text) {
+    last read_target(file, board) returned target
+      and last report.plan(target) returned lines
+      and text == lines
+      and passes(target, options.boards)
+  }
+
+  target = read_target(file, board)
+  if options.boards is some(boards_file) { _ = check_against(boards_file, target) }
+  print(report.plan(target))
+}
+
 fn apply(file: cli.File, board: Str, options: Apply) {
   // It only writes to --out, and never reads from there.
   claim before save(path, _) { path == options.out.path() }
+  claim before io.read_text(input, _) { is_apart(input, options.out.path()) }
   claim before io.read(input, _) { is_apart(input, options.out.path()) }
 
   // What's saved is the image that this board's update leaves, on --before or on blank flash.
@@ -133,11 +161,18 @@ fn apply(file: cli.File, board: Str, options: Apply) {
       }
   }
 
+  // With --boards, that update has passed the check against that file.
+  claim before save(_, _) {
+    last read_target(file, board) returned target and passes(target, options.boards)
+  }
+
   out = options.out.path()
   protect_input(file, out)
+  if options.boards is some(boards_file) { protect_input(boards_file, out) }
   if options.before is some(dump) { protect_input(dump, out) }
 
   target = read_target(file, board)
+  if options.boards is some(boards_file) { _ = check_against(boards_file, target) }
   var flash = if options.before is some(dump) {
     read_image(dump, target.board)
   } else {
@@ -158,7 +193,7 @@ fn assemble(boards: [Board], pieces: [Piece]) -> Update {
         fail no_such_board(unknown.piece, unknown.board, boards.map(board => board.name))
       Refusal(refusal) => {
         names = update.culprits(pieces, refusal).join(", ")
-        fail Stop { outcome: :refused, message: "refused: {refusal} (see {names})" }
+        fail refused("{refusal} (see {names})")
       }
     }
   }
@@ -169,7 +204,49 @@ fn no_such_board(file: Str, name: Str, known: [Text]) -> Stop {
   bad_input("{file}: no board is named \"{name}\": {choices}")
 }
 
+// ## Checking an update against today's board file
+
+spec fn suits(target: Target, today: Board) -> Bool {
+  have_same_sectors(target.board, today) and spare(target.board, target.segments, today.protected)
+}
+
+spec fn passes(target: Target, boards_file: cli.File?) -> Bool {
+  if boards_file is some(file) {
+    last read_board(file, target.board.name) returned today and suits(target, today)
+  }
+}
+
+// Returns the target's board as the file describes it.
+fn check_against(file: cli.File, target: Target) -> Board {
+  claim succeeds == passes(target, file)
+  claim if succeeds { last read_board(file, target.board.name) returned result }
+
+  // Whatever the rules say, no byte that the file protects is in the plan, or is erased on a board
+  // that has the file's sectors.
+  claim if succeeds {
+    every area in result.protected {
+      every address in area.span.start..area.span.end {
+        not target.erase_plan().any(sector => sector.has(address))
+          and not is_erased(result, target.segments, address)
+      }
+    }
+  }
+
+  today = read_board(file, target.board.name)
+  if not target.board.has_same_sectors(today) {
+    fail refused("board {today.name}: its sectors differ between the update and {file.text()}")
+  }
+
+  target.check_spares(today.protected) catch refusal {
+    fail refused("{refusal} (see {file.text()})")
+  }
+
+  today
+}
+
 // ## Reading
+
+fn refused(reason: Str) -> Stop { Stop { outcome: :refused, message: "refused: {reason}" } }
 
 fn bad_input(message: Str) -> Stop { Stop { outcome: :bad_input, message } }
 
@@ -183,6 +260,17 @@ fn read_boards(file: cli.File) -> List<Board> {
 
   text = io.read_text(file.path()) catch e { fail bad_input(e.unquoted()) }
   board_file.parse(text) catch mistake { fail bad_input("{file.text()}: {mistake}") }
+}
+
+fn read_board(file: cli.File, name: Str) -> Board {
+  claim if succeeds {
+    result.name == name
+      and any read_boards(given) returned boards { given == file and boards.has(result) }
+  }
+
+  boards = read_boards(file)
+  boards.first_where(board => board.name == name)
+    else fail no_such_board(file.text(), name, boards.map(board => board.name))
 }
 
 spec fn is_piece_from(piece: Piece, file: cli.File, address_word: Str, board_names: Str) -> Bool {
@@ -230,9 +318,7 @@ fn read_update(file: cli.File) -> Loaded {
   }
 
   bytes = io.read(file.path()) catch e { fail bad_input(e.unquoted()) }
-  update_file.decode(bytes) catch damage {
-    fail Stop { outcome: :refused, message: "refused: {file.text()}: {damage}" }
-  }
+  update_file.decode(bytes) catch damage { fail refused("{file.text()}: {damage}") }
 }
 
 fn read_target(file: cli.File, board: Str) -> Target {

@@ -1,4 +1,5 @@
 // These tests run the real main on a simulated machine.
+import crc
 import tasks
 import server/scenarios {
   CommandResult, check_all_or_nothing, read_file, read_file_bytes, run_command, write_file,
@@ -147,8 +148,7 @@ test "whatever fails, the update is the old one or the new one" with scenarios {
   with_tool(() => check_all_or_nothing(build_both))
 }
 
-// The last step syncs the folder, once the new file has its name. See the open question in
-// NOTES.md.
+// The last step syncs the folder, once the new file has its name. See rule 7 in NOTES.md.
 test "a failing disk leaves the old update, unless only the last sync fails" with scenarios {
   with_tool(() => {
     expect run_command(build_both) == CommandResult {}
@@ -403,6 +403,135 @@ test "build, plan and apply agree with the model" (left: Chip, right: Chip, part
 
 // Differs from every byte of the model's pieces, and from an erased byte.
 fn old_byte(address: Int) -> u8 { u8(200 + address % 50) }
+
+// ## An old update and today's board file
+
+const old_a = "board a\nsectors 0x1000 4 x 16\nprotect 0x1030 4 calibration\n"
+const old_b = "board b\nsectors 0x1000 2 x 32\n"
+const today_a = "{old_a}protect 0x101f 1 trim\n"
+const today_b = "board b\nsectors 0x1020 1 x 32\nsectors 0x1000 1 x 32\nprotect 0x1020 8 serial\n"
+
+fn with_old_update(scene: fn()) {
+  with_tool(() => {
+    write_file("old.txt", old_a + old_b)
+    write_file("today.txt", today_a + today_b)
+    write_file("app.bin", "ABCD")
+    write_file("image", "old")
+    expect run_command("build old.txt --out old.fwu --piece app.bin 0x100e a,b") == CommandResult {}
+    scene()
+  })
+}
+
+// Expects the command to stop with this message, to print no plan, and to change no file.
+fn expect_stop(command: Str, exit_code: u8, message: Str) {
+  names = ["old.fwu", "today.txt", "image"]
+  contents = names.map(name => read_file_bytes(name))
+  expect run_command(command) == stopped(exit_code, message)
+  expect names.map(name => read_file_bytes(name)) == contents
+}
+
+fn expect_both_stop(arguments: Str, exit_code: u8, message: Str) {
+  expect_stop("plan old.fwu {arguments}", exit_code, message)
+  expect_stop("apply old.fwu {arguments} -o image", exit_code, message)
+}
+
+test "an old update is refused if it erases what's protected today" with scenarios {
+  with_old_update(() => {
+    expect_both_stop(
+      "a --boards today.txt",
+      1,
+      "refused: board a: erasing sector 0x00001010-0x0000101f would destroy trim at 0x0000101f-0x0000101f (see today.txt)",
+    )
+  })
+}
+
+test "sectors that differ are refused, before the protected areas are looked at" with scenarios {
+  with_old_update(() => {
+    write_file(
+      "resized.txt",
+      "board b\nsectors 0x1000 4 x 16\n" + each("", "protect 0x100e 1 trim"),
+    )
+    expect_both_stop(
+      "b --boards resized.txt",
+      1,
+      "refused: board b: its sectors differ between the update and resized.txt",
+    )
+  })
+}
+
+test "an update that passes has the same plan and image as without --boards" with scenarios {
+  with_old_update(() => {
+    expect_output(
+      "plan old.fwu b --boards today.txt",
+      """
+        erase  0x00001000-0x0000101f          32
+        write  0x0000100e-0x00001011           4
+        b erases 1 sector (32 bytes) and writes 1 segment (4 bytes)
+        """,
+    )
+
+    // The calibration is no longer protected, and the other board is gone.
+    write_file("today.txt", "board a\nsectors 0x1000 4 x 16\nprotect 0x1020 1 trim")
+    expect run_command("plan old.fwu a --boards today.txt") == run_command("plan old.fwu a")
+
+    write_file("dump", "x".repeat(64))
+    expect run_command("apply old.fwu a -b dump -o plain") == CommandResult {}
+    expect run_command("apply old.fwu a -b dump -o image --boards today.txt") == CommandResult {}
+    expect picture_of("image") == picture_of("plain")
+  })
+}
+
+test "the --boards file has to be right throughout, and to have the board" with scenarios {
+  with_old_update(() => {
+    expect_both_stop("b --boards gone", 2, "gone: no such file or folder")
+    expect_both_stop("b --boards empty", 2, "empty: no board is named \"b\": there are none")
+    expect_both_stop(
+      "b --boards boards",
+      2,
+      "boards: no board is named \"b\": the boards are rev-a, rev-b",
+    )
+
+    write_file("today.txt", "{old_b}board c")
+    expect_both_stop("b --boards today.txt", 2, "today.txt: line 3: board c: it has no sectors")
+  })
+}
+
+test "the update's own map is still checked, and first" with scenarios {
+  with_old_update(() => {
+    // This moves the calibration to 0x1000, and mends the checksum.
+    var file = read_file_bytes("old.fwu") else panic("the update was saved")
+    name_at = file.find_bytes("calibration") else panic("the update has the map")
+    file[name_at + "calibration".size + 3] = 0
+    file.truncate(file.size - 4)
+    file.put_be32(crc.crc32(0, file))
+    write_file("old.fwu", file)
+
+    expect_both_stop(
+      "a --boards {each("old.txt", "gone")}",
+      1,
+      "refused: old.fwu: board a: erasing sector 0x00001000-0x0000100f would destroy calibration at 0x00001000-0x00001003",
+    )
+  })
+}
+
+test "a second --boards doesn't take the place of the first" with scenarios {
+  with_old_update(() => {
+    command = each("plan old.fwu a", "apply old.fwu a -o image")
+    answer = run_command("{command} --boards today.txt --boards old.txt")
+    expect answer.exit_code == 2 and answer.stdout == "" and answer.stderr.contains("--boards")
+    expect read_file("image") == "old"
+  })
+}
+
+test "apply doesn't overwrite the --boards file" with scenarios {
+  with_old_update(() => {
+    expect_stop(
+      "apply old.fwu b --boards today.txt --out {each("today.txt", "./today.txt")}",
+      2,
+      "today.txt: --out would overwrite this input",
+    )
+  })
+}
 
 // ## Memory
 

@@ -10,11 +10,11 @@ pub type Target { pub readonly board: Board, pub readonly segments: List<Segment
   claim is_safe(@board, @segments)
 
 pub spec fn is_safe(board: Board, segments: [Segment]) -> Bool {
-  fit_in_flash(board, segments) and all_agree(segments) and spare_protected(board, segments)
+  fit_in_flash(board, segments) and all_agree(segments) and spare(board, segments, board.protected)
 }
 
-pub spec fn spare_protected(board: Board, segments: [Segment]) -> Bool {
-  every area in board.protected {
+pub spec fn spare(board: Board, segments: [Segment], areas: [Protected]) -> Bool {
+  every area in areas {
     every sector: Span {
       if must_erase(board, segments, sector) {
         sector.end <= area.span.start or area.span.end <= sector.start
@@ -69,14 +69,20 @@ fn find_hazard(board: Board, segments: [Segment]) -> Hazard? {
   }
 
   if find_conflict(segments) is some(address) { return :conflict(address) }
+  find_erased(board, segments, board.protected)
+}
+
+fn find_erased(board: Board, segments: [Segment], areas: [Protected]) -> Hazard? {
+  proved require are_in_order(segments), fit_in_flash(board, segments)
+  claim (result is none) == spare(board, segments, areas)
 
   erased = erasing.stretches(board, segments)
-  for area in board.protected {
+  for area in areas {
     if erasing.overlapping(erased, area.span).first() is some(stretch) {
       address = max(stretch.start, area.span.start)
       prove erased.has(stretch) and stretch.has(address) and area.span.has(address)
       prove is_erased(board, segments, address)
-      sector = board.sector_at(address) else panic("a protected byte is in flash")
+      sector = board.sector_at(address) else panic("an erased byte is in flash")
       return :erases_protected(sector, area)
     }
 
@@ -89,6 +95,15 @@ fn find_hazard(board: Board, segments: [Segment]) -> Hazard? {
   }
 
   none
+}
+
+// Fails with a Refusal if one of these areas, which the update may not know of, would be erased.
+pub fn Target.check_spares(self, areas: [Protected]) {
+  claim succeeds == spare(@board, @segments, areas)
+
+  if find_erased(@board, @segments, areas) is some(hazard) {
+    fail Refusal { board: @board.name, hazard }
+  }
 }
 
 // Returns the sectors to erase, in order of address.
