@@ -26,7 +26,7 @@ Lines end in LF or CR LF. Addresses have 32 bits. Numbers are decimal, or hex af
       --piece font.bin 0x90000000 rev-b
 
     ./fwimage show update.fwu                        # the maps, segments, payloads and checksums
-    ./fwimage apply update.fwu rev-a --out rev-a.bin
+    ./fwimage apply update.fwu rev-a --blank --out rev-a.bin
     ./fwimage plan update.fwu rev-a
 
 The last of those prints:
@@ -42,7 +42,7 @@ The last of those prints:
     keep   0x0800c000-0x0800c0ff         256  calibration
     rev-a erases 5 sectors (360,448 bytes) and writes 3 segments (95,000 bytes)
 
-The image that `apply` writes has all of the board's sectors in order of address, with no gaps, and `show` gives the offset of each run of them. It starts from blank flash (0xFF), or from an image of the same layout that you pass as `--before IMAGE`. Without that, the image has no calibration, so don't write it to a real board whole.
+The image that `apply` writes has all of the board's sectors in order of address, with no gaps, and `show` gives the offset of each run of them. It starts from an image of the same layout that you pass as `--before IMAGE`, or with `--blank` from blank flash (0xFF). You can't give both. A board with a protected area, in the update or in the `--boards` file below, needs one of them, and any other board starts blank by default. An image from `--blank` has no calibration, so don't write it to a real board whole.
 
 An update is checked against the memory map that it was built with. To check an old one against today's board file as well, give `plan` or `apply` `--boards FILE`:
 

@@ -35,7 +35,8 @@ data Plan {
 
 data Apply {
   boards: cli.File?,  // check the update against this board file too
-  before: cli.File?,  // an image of the flash before the update, if it isn't blank
+  before: cli.File?,  // an image of the flash before the update
+  blank: Bool,        // start from blank flash, even where the board has protected areas
   out: cli.File,      // where to write the image
 }
 
@@ -166,13 +167,33 @@ fn apply(file: cli.File, board: Str, options: Apply) {
     last read_target(file, board) returned target and passes(target, options.boards)
   }
 
+  // Blank flash never stands in for a protected area without --blank.
+  claim before save(_, _) {
+    if options.before is none and not options.blank {
+      last read_target(file, board) returned target
+        and target.board.protected == []
+        and if options.boards is some(boards_file) {
+          last read_board(boards_file, board) returned today and today.protected == []
+        }
+    }
+  }
+
+  if options.before is not none and options.blank {
+    fail bad_input("--before and --blank can't both be given")
+  }
+
   out = options.out.path()
   protect_input(file, out)
   if options.boards is some(boards_file) { protect_input(boards_file, out) }
   if options.before is some(dump) { protect_input(dump, out) }
 
   target = read_target(file, board)
-  if options.boards is some(boards_file) { _ = check_against(boards_file, target) }
+  today = options.boards.map(boards_file => check_against(boards_file, target))
+  if options.before is none and not options.blank {
+    check_unprotected(target.board)
+    if today is some(todays_board) { check_unprotected(todays_board) }
+  }
+
   var flash = if options.before is some(dump) {
     read_image(dump, target.board)
   } else {
@@ -181,6 +202,13 @@ fn apply(file: cli.File, board: Str, options: Apply) {
 
   image.apply(target, edit flash)
   save(out, flash)
+}
+
+fn check_unprotected(board: Board) {
+  area = board.protected.first() else return
+  fail bad_input(
+    "board {board.name} has {area.name} at {area.span}: give --before IMAGE to keep it, or --blank to start from blank flash"
+  )
 }
 
 fn assemble(boards: [Board], pieces: [Piece]) -> Update {

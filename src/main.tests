@@ -347,7 +347,7 @@ test "apply doesn't overwrite an input" with scenarios {
 test "whatever fails, the image is the old one or the new one" with scenarios {
   with_tool(() => {
     expect run_command(build_both) == CommandResult {}
-    check_all_or_nothing("apply u rev-a -o empty")
+    check_all_or_nothing("apply u rev-a --blank -o empty")
   })
 }
 
@@ -432,7 +432,9 @@ fn expect_stop(command: Str, exit_code: u8, message: Str) {
 
 fn expect_both_stop(arguments: Str, exit_code: u8, message: Str) {
   expect_stop("plan old.fwu {arguments}", exit_code, message)
-  expect_stop("apply old.fwu {arguments} -o image", exit_code, message)
+  for start in ["", "--blank", "--before gone"] {
+    expect_stop("apply old.fwu {arguments} {start} -o image", exit_code, message)
+  }
 }
 
 test "an old update is refused if it erases what's protected today" with scenarios {
@@ -516,7 +518,7 @@ test "the update's own map is still checked, and first" with scenarios {
 
 test "a second --boards doesn't take the place of the first" with scenarios {
   with_old_update(() => {
-    command = each("plan old.fwu a", "apply old.fwu a -o image")
+    command = each("plan old.fwu a", "apply old.fwu a --blank -o image")
     answer = run_command("{command} --boards today.txt --boards old.txt")
     expect answer.exit_code == 2 and answer.stdout == "" and answer.stderr.contains("--boards")
     expect read_file("image") == "old"
@@ -526,9 +528,50 @@ test "a second --boards doesn't take the place of the first" with scenarios {
 test "apply doesn't overwrite the --boards file" with scenarios {
   with_old_update(() => {
     expect_stop(
-      "apply old.fwu b --boards today.txt --out {each("today.txt", "./today.txt")}",
+      "apply old.fwu b --boards today.txt --blank --out {each("today.txt", "./today.txt")}",
       2,
       "today.txt: --out would overwrite this input",
+    )
+  })
+}
+
+// ## Blank flash
+
+test "a protected area in either map needs --before or --blank" with scenarios {
+  with_old_update(() => {
+    write_file("bare.txt", "board a\nsectors 0x1000 4 x 16")
+    calibration = "board a has calibration at 0x00001030-0x00001033"
+    (arguments, area) = each(
+      ("a", calibration),
+      ("a --boards bare.txt", calibration),
+      ("b --boards today.txt", "board b has serial at 0x00001020-0x00001027"),
+    )
+
+    expect_stop(
+      "apply old.fwu {arguments} --out image",
+      2,
+      "{area}: give --before IMAGE to keep it, or --blank to start from blank flash",
+    )
+  })
+}
+
+test "--blank works on any board, and one with no protected area doesn't need it" with scenarios {
+  with_old_update(() => {
+    arguments =
+      each("a --blank", "b --blank", "b --boards today.txt --blank", "b", "b --boards old.txt")
+    expect run_command("apply old.fwu {arguments} --out image") == CommandResult {}
+    expect picture_of("image") == "_".repeat(14) + "ABCD" + "_".repeat(46)
+  })
+}
+
+test "--before with --blank is a mistake, even if the update would be refused" with scenarios {
+  with_old_update(() => {
+    write_file("dump", "x".repeat(64))
+    arguments = each("old.fwu a", "old.fwu b", "old.fwu a --boards today.txt", "empty a")
+    expect_stop(
+      "apply {arguments} --before dump --blank -o image",
+      2,
+      "--before and --blank can't both be given",
     )
   })
 }

@@ -44,4 +44,4 @@ for case in itertools.product(sectors, protected, pieces):
     run(case, "build", "boards.txt", *pieces[case[2]], "--out", "update.fwu")
     run(case, "show", "update.fwu")
     run(case, "plan", "update.fwu", "a")
-    run(case, "apply", "update.fwu", "a", "--out", "image")
+    run(case, "apply", "update.fwu", "a", "--blank", "--out", "image")

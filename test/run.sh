@@ -30,8 +30,14 @@ code=0
 [ "$code" = 2 ] || fail "an output that's a link to an input should be refused"
 [ "$(cat pieces/app.bin)" = firmware ]
 
+ln boards.txt same.txt
+code=0
+"$PROGRAM" apply update.fwu rev-a --boards=boards.txt --blank -o same.txt 2> err || code=$?
+[ "$code" = 2 ] || fail "an output that's a link to the --boards file should be refused"
+grep -q 'would overwrite' err
+
 # An image can go down a pipe. It has the piece at the end of the third sector.
-"$PROGRAM" apply update.fwu rev-a -o /dev/stdout | cat > image.bin
+"$PROGRAM" apply update.fwu rev-a --blank -o /dev/stdout | cat > image.bin
 [ "$(tail -c 16392 image.bin | head -c 8)" = firmware ] || fail "the piece isn't at its address"
 
 if [ -w /dev/full ]; then
