@@ -5,7 +5,7 @@ import server/scenarios {
   CommandResult, check_all_or_nothing, read_file, read_file_bytes, run_command, write_file,
 }
 
-import ./model { Chip, Parts, Side }
+import ./model { Chip, Parts, Placed, Revision, Side }
 
 const boards_text = """
   board rev-a
@@ -573,6 +573,66 @@ test "--before with --blank is a mistake, even if the update would be refused" w
       2,
       "--before and --blank can't both be given",
     )
+  })
+}
+
+table Start | options: Str {
+  unsaid    | ""
+  dump      | "--before dump"
+  blank     | "--blank"
+  both      | "--before dump --blank"
+}
+
+test "--boards and --blank agree with the model" (
+  chip: Chip,
+  revision: Revision,
+  parts: Parts,
+  splits: (Bool, Bool),
+) with scenarios {
+  // The old update has as many of the pieces as it could be built with.
+  var pieces = List<Placed>()
+  for part in parts {
+    pieces.push(part.place(chip, chip))
+    if chip.effect(pieces) is none { _ = pieces.pop() }
+  }
+
+  effect = chip.effect(pieces) else panic("these pieces were accepted")
+  today = chip.revised(revision)
+  is_accepted = today.accepts(chip, pieces)
+  has_areas = chip.areas.size + today.areas.size > 0
+
+  with_tool(() => {
+    write_file("boards", boards_text + "\n" + chip.board_text(:left, splits.0))
+    write_file("today", chip.board_text(:right) + today.board_text(:left, splits.1))
+    write_file("dump", chip.flash().map(address => old_byte(address)))
+    var arguments = "build boards -o u -p app 0x100 rev-b"
+    for i, piece in pieces {
+      write_file("p{i}", piece.bytes)
+      arguments.add(" -p p{i} {piece.address} left")
+    }
+
+    expect run_command(arguments) == CommandResult {}
+    planned = run_command("plan u left --boards today")
+    expect planned.exit_code == if is_accepted { 0 } else { 1 }
+    expect planned.stdout == if is_accepted { run_command("plan u left").stdout } else { "" }
+
+    for start in Start.all {
+      exit_code: u8 = match start {
+        :both => 2
+        _ if not is_accepted => 1
+        :unsaid if has_areas => 2
+        else => 0
+      }
+
+      after = chip.flash().map(address => {
+        effect.byte_at(address, if start is :dump { old_byte(address) } else { 0xff })
+      })
+
+      write_file("image", "old")
+      expect run_command("apply u left --boards today {start.options} -o image").exit_code
+        == exit_code
+      expect read_file_bytes("image") == if exit_code == 0 { after } else { copy "old".bytes }
+    }
   })
 }
 

@@ -56,11 +56,16 @@ pub fn Chip.protected(self) -> List<(Int, Int)> {
 }
 
 // The runs are listed backward, with the areas among them, since a board file needn't be in order.
-pub fn Chip.board_text(self, side: Side) -> Text {
+pub fn Chip.board_text(self, side: Side, has_line_per_sector: Bool = false) -> Text {
   var lines = List<Text>(), first = 0
   for run in @runs {
-    lines.push("sectors {@sectors()[first][0]} {run.more_sectors + 1} x {run.sector_size}\n")
-    first += run.more_sectors + 1
+    count = run.more_sectors + 1
+    for part in @sectors()[first..first + count]
+        .chunks(if has_line_per_sector { 1 } else { count }) {
+      lines.push("sectors {part[0][0]} {part.size} x {run.sector_size}\n")
+    }
+
+    first += count
   }
 
   for area in @areas {
@@ -70,6 +75,20 @@ pub fn Chip.board_text(self, side: Side) -> Text {
   }
 
   "board {side.name}\n" + lines.reversed().join("")
+}
+
+// A later board file has its own protected areas, and may have another run in place of one.
+pub data Revision { areas: Areas, changed_run: (Spot, Run)? }
+
+pub fn Chip.revised(self, revision: Revision) -> Chip {
+  var runs: List<Run> = copy @runs
+  if revision.changed_run is some((spot, run)) { runs[spot % runs.size] = run }
+  Chip { runs, areas: revision.areas }
+}
+
+// Says whether an update that was built for `earlier` passes the check against this chip.
+pub fn Chip.accepts(self, earlier: Chip, pieces: [Placed]) -> Bool {
+  @sectors() == earlier.sectors() and @effect(pieces) is not none
 }
 
 pub data Placed { address: Int, bytes: List<u8>, sides: List<Side> }
