@@ -95,13 +95,35 @@ pub fn Board.new(
     if start < regions[i - 1].span.end { fail MapMistake.sectors_overlap(start) }
   }
 
+  flash = joined(regions)
   for area in protected {
-    if first_gap(regions, area.span) is some(address) {
+    if first_gap(flash, area.span) is some(address) {
       fail MapMistake.protects_nothing(area.name, address)
     }
   }
 
   Board { name, regions, protected }
+}
+
+// Returns the same addresses as one-byte sectors, with regions that touch made into one. Then
+// `first_gap` is quick however many of the board's regions a span crosses.
+fn joined(regions: [Region]) -> List<Region> {
+  proved require are_ascending(regions)
+  claim are_ascending(result)
+  claim every address: Int { is_flash(result, address) == is_flash(regions, address) }
+
+  var runs = List<Region>()
+  for region in regions {
+    var start = region.span.start
+    if runs.last() is some(last) and last.span.end == start {
+      start = last.span.start
+      _ = runs.pop()
+    }
+
+    runs.push(Region { span: Span { start, end: region.span.end }, sector_size: 1 })
+  }
+
+  runs
 }
 
 // Returns the sector that holds this address, or none if the address isn't in flash.

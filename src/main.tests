@@ -668,6 +668,18 @@ test "memory that's erased a byte at a time takes no more room than flash" with 
   })
 }
 
+test "--boards checks four billion sectors without listing them" with scenarios {
+  with_memory(4096 * kib, [("app", [1])], () => {
+    write_file("boards", "board a\nsectors 0 0x1_0000_0000 x 1")
+    write_file(
+      "today",
+      "board a\nsectors 1 0xffff_ffff x 1\nsectors 0 1 x 1\nprotect 1 0xffff_ffff rest",
+    )
+    expect run_command("build boards -p app 0 a -o u") == CommandResult {}
+    expect run_command("plan u a --boards today").exit_code == 0
+  })
+}
+
 // Ways to ask for much work with few bytes: one piece many times over, and tiny sectors.
 data Load { source: Source, copies: Copies, placing: Placing, sector_size: SectorSize }
 type Source = one_file | equal_files

@@ -30,6 +30,7 @@ sectors = {
 protected = {
     "one protect line": [f"protect {HALF} {HALF} trim"],
     "many protect lines": [f"protect {at} 1 trim" for at in range(HALF, 2 * HALF, SECTOR_SIZE)],
+    "many wide protect lines": [f"protect {at} {2 * HALF - at} trim" for at in range(HALF, 2 * HALF, 8 * SECTOR_SIZE)],
 }
 
 Path("large").write_bytes(b"x" * HALF)
@@ -45,3 +46,9 @@ for case in itertools.product(sectors, protected, pieces):
     run(case, "show", "update.fwu")
     run(case, "plan", "update.fwu", "a")
     run(case, "apply", "update.fwu", "a", "--blank", "--out", "image")
+
+    # Today's file has its sectors split as the update's are for plan, and the other way for apply.
+    (other_split,) = (lines for name, lines in sectors.items() if name != case[0])
+    Path("today.txt").write_text("\n".join(["board a", *other_split, *protected[case[1]]]))
+    run(case, "plan", "update.fwu", "a", "--boards", "boards.txt")
+    run(case, "apply", "update.fwu", "a", "--boards", "today.txt", "--blank", "--out", "image")
