@@ -162,15 +162,27 @@ fn Board.has_sectors_of(self, wanted: Region) -> Bool {
     if wanted.has_sector(sector) { @has_sector(sector) }
   }
 
-  // Two regions that share one sector share the rest, until either of them ends.
   var next = wanted.span.start
   while next < wanted.span.end {
+    invariant every sector: Span {
+      if wanted.has_sector(sector) and sector.start < next { @has_sector(sector) }
+    }
+
     region = region_at(@regions, next) else return false
     if region.sector_at(next) != wanted.sector_at(next) { return false }
+    proof stay_in_step(wanted, region, wanted.sector_at(next))
     next = region.span.end
   }
 
   true
+}
+
+// Two regions that share one sector share those after it, until either of them ends.
+proof fn stay_in_step(a: Region, b: Region, shared: Span) {
+  require a.has_sector(shared), b.has_sector(shared)
+  claim every sector: Span {
+    if a.has_sector(sector) and shared.start <= sector.start < b.span.end { b.has_sector(sector) }
+  }
 }
 
 fn region_at(regions: [Region], address: Address) -> Region? {
