@@ -72,18 +72,21 @@ A board's regions and segments are in order of address. To install an update, er
 - Each board gets exactly the pieces that name it, at their addresses. What `build` saves is that update, for the board file and every `--piece` that it was given.
 - The erase plan has every sector that's written to, once and in order, and no other. `plan` prints a line for each of them, and then for each segment and each protected area.
 - The image has each segment's bytes, 0xFF in the rest of the erased sectors, and the old bytes everywhere else, including every protected one. What `apply` saves is that image, for the board that was asked for, on `--before` or on blank flash.
+- With `--boards`, a plan is printed or an image is saved only if that file's board has exactly the update's sectors, and no erased sector has a byte that the file protects on it. Once that board has been read, the check refuses for no other reason. The plan and the image are still the update's own.
+- An image starts from blank flash only with `--blank`, or if the board has no protected area in the update or in the `--boards` file.
 - The bytes of an update read back as the same update, and hold no payload twice. They're refused with any one byte changed, cut short anywhere, or with bytes added at the end.
 - A file is only accepted if it's, byte for byte, the encoding of the tables that were read from it, so a malformed one is refused even with a good checksum.
-- A command that's refused, or has a mistake in its input, writes no file. Nor do `show` and `plan`. `build` and `apply` write only `--out`, and only once the system has said that it's none of the files that they read.
+- A command that's refused, or has a mistake in its input, prints no plan and writes no file. `show` and `plan` never write one. `build` and `apply` write only `--out`, and only once the system has said that it's none of the files that they read.
 
 The proofs stop here:
-- An update that's read from a file is judged by the memory map in that file, and not by your board file.
+- Without `--boards`, an update that's read from a file is judged only by the memory map in that file. With it, only the board that you ask for is compared.
+- A `--before` image is taken as it is, whether or not it holds real calibration.
 - They're about commands that finish, and not one that runs out of memory. An overflow or a bad index is either ruled out or checked at run time.
 - They don't cover another program that changes the files or their names while a command runs.
 
 These are only tested:
 - Turning a word into a number, which names are allowed, and splitting the command line into its options.
-- That a valid board file or command is accepted.
+- That a valid board file or command is accepted, and that `--before` with `--blank` isn't.
 - That a comment can't hide a line after the other line breaks, such as a form feed or U+2028.
 - What each line of a plan says, its totals, and all that `show` and the error messages print.
 - Which exit code a command ends with.
