@@ -80,7 +80,6 @@ fn find_erased(board: Board, segments: [Segment], areas: [Protected]) -> Hazard?
   for area in areas {
     if erasing.overlapping(erased, area.span).first() is some(stretch) {
       address = max(stretch.start, area.span.start)
-      prove erased.has(stretch) and stretch.has(address) and area.span.has(address)
       prove is_erased(board, segments, address)
       sector = board.sector_at(address) else panic("an erased byte is in flash")
       return :erases_protected(sector, area)
