@@ -24,7 +24,7 @@ None.
 - Protected areas may overlap, or share a name.
 - Names are ASCII letters, digits, `-`, `_` and `.`, and case matters. Two boards can't share a name.
 - A decimal with a leading zero is refused, since it's probably hex that has lost its `0x`. Underscores in a number are ignored.
-- `--out`, `--before`, `--blank` or `--boards` given twice is refused.
+- `--out`, `--before` or `--boards` given twice is refused. `--blank` twice is the same as once.
 - `plan` and `apply` report only the first problem, in this order: the arguments (such as `--before` with `--blank`, or an `--out` that's an input), the update and its own map, a mistake or a missing board in the `--boards` file, sectors that differ, an area of that file's that would be erased, and last a wrong `--before` image or the lack of both `--before` and `--blank`.
 - The message that asks for `--before` or `--blank` names the board's first protected area in the update, or else its first in the `--boards` file.
 - A `--before` image is taken as it is, even if its protected bytes are all 0xFF.

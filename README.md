@@ -52,7 +52,7 @@ The update is refused if that board's sectors differ in FILE, however its lines 
 
 The exit code is 1 for an update that's refused or damaged, 2 for a mistake in the arguments or the input files, and 3 if the output couldn't be written. After a 3, the output is the old file, or the whole new one if only the disk's last sync failed. A command that's killed while it saves may leave a hidden file beside the output, which the next save removes.
 
-Files are held in memory, so allow about twice the size of the update, plus the image. `plan` also needs about 60 bytes for each sector that it lists.
+Files are held in memory, so allow about twice the size of the update, plus the image. `plan` also needs about 60 bytes for each sector that it lists. `--boards` needs the size of its file, and about 100 bytes for each `sectors` or `protect` line.
 
 ## The update file
 Numbers are big-endian. An `address` or a `crc` has 4 bytes, and a `number` has 8. A `list` is a number and then that many items. Names and data are lists of bytes. The CRC-32 is zlib's. It shows damage, and is no signature.
