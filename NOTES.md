@@ -11,13 +11,15 @@ None.
 5. The memory image has my pieces where I put them, 0xFF in the rest of the erased sectors, and the old contents everywhere else.
 6. An update file reads back as the update that I built, and a damaged one is refused.
 7. A command that's refused prints no plan. One that's refused, or fails, leaves my files as they were, except that if only the last sync fails, the exit code is 3 and the output is the whole new file.
-8. With `--boards`, I never get a plan or an image that erases a sector with a byte which that file protects on my board.
+8. With `--boards`, I never get a plan, an image or an exported file that erases a sector with a byte which that file protects on my board.
 9. I never get an image that starts from blank flash for a board with a protected area, in the update or in the `--boards` file, unless I said `--blank`.
+10. My boards get exactly the bytes that my HEX file gives, at its addresses, and a malformed or cut-short file is refused.
+11. An exported file has exactly the bytes that the update writes on that board, so programming it erases only the plan's sectors, and never my calibration.
 
 ## Other rules
 - The rest of an erased sector becomes 0xFF: a byte that shares a sector with a piece, and that no piece writes, isn't kept.
 - A board that no piece names is in the update, with nothing to erase or write.
-- Overlapping pieces stay separate segments. A bootloader for flash that can't be programmed twice has to skip the bytes that it has already written.
+- Overlapping pieces stay separate segments, and so do runs that meet or overlap but come from different `--hex` options. A bootloader for flash that can't be programmed twice has to skip the bytes that it has already written.
 - A comment that goes on after a lone carriage return or a form feed is refused, since the rest may be a `protect` line. A vertical tab, U+0085, U+2028 or U+2029 is refused anywhere in a comment.
 - A protected byte has to be in a sector, since a mistyped address would leave the real calibration unprotected.
 - A board needs at least one sector, and its sectors can't overlap. Its lines may come in any order.
@@ -25,13 +27,18 @@ None.
 - Names are ASCII letters, digits, `-`, `_` and `.`, and case matters. Two boards can't share a name.
 - A decimal with a leading zero is refused, since it's probably hex that has lost its `0x`. Underscores in a number are ignored.
 - `--out`, `--before` or `--boards` given twice is refused. `--blank` twice is the same as once.
-- `plan` and `apply` report only the first problem, in this order: the arguments (such as `--before` with `--blank`, or an `--out` that's an input), the update and its own map, a mistake or a missing board in the `--boards` file, sectors that differ, an area of that file's that would be erased, and last a wrong `--before` image or the lack of both `--before` and `--blank`.
+- `plan`, `apply` and `export` report only the first problem, in this order: the arguments (such as `--before` with `--blank`, or an `--out` that's an input), the update and its own map, a mistake or a missing board in the `--boards` file, sectors that differ, an area of that file's that would be erased, and last, for `apply`, a wrong `--before` image or the lack of both `--before` and `--blank`.
 - The message that asks for `--before` or `--blank` names the board's first protected area in the update, or else its first in the `--boards` file.
 - A `--before` image is taken as it is, even if its protected bytes are all 0xFF.
-- An empty piece is refused, and so is a build with no pieces.
-- A board that's listed twice for one piece gets it once. A piece that's given twice is two segments.
+- An empty piece is refused, and so is a build with neither `--piece` nor `--hex`.
+- A board that's listed twice for one piece gets it once. A piece or a HEX file that's given twice has each of its segments twice.
 - A sector is erased even if the piece's bytes there are all 0xFF, or are what it already holds.
 - One board's refusal stops the whole update, and only the first problem is reported.
-- A file is read again for each `--piece` that names it, so a pipe can only be named once.
-- `build` and `apply` print nothing when they succeed, and the same inputs always give the same bytes.
+- `build` looks for mistakes in this order: the arguments (such as a `--piece` with a HEX file's name), the board file, each `--piece`, each `--hex`, and then the boards that they name.
+- A HEX file's first bad line is reported before a missing end record, that before a lack of data, and that before records that disagree. If they disagree about several bytes, the message gives one of them.
+- A HEX line has nothing but its record. A space, a byte order mark, a Ctrl-Z or a lone carriage return makes it a bad line, even if it's otherwise empty. Empty lines count toward "line N".
+- A `--hex` file may have any name. A `--piece` is only taken for HEX by the name that it's given as, and never by its contents.
+- A refusal names a HEX file once even if it's given twice, and a `--piece` file once for each of its pieces that's involved.
+- A file is read again for each `--piece` or `--hex` that names it, so a pipe can only be named once.
+- `build`, `apply` and `export` print nothing when they succeed, and the same inputs always give the same bytes.
 - If the old output's permissions can't be kept, the save goes on with a warning, and the new file is private.
