@@ -1,4 +1,4 @@
-// Bytes that go at an address, and the rule for when two such segments may overlap.
+// Bytes that go at an address, the rule for when two such segments may overlap, and joining them.
 import ./span { Address, Span, address_count }
 
 // Copying one doesn't copy the bytes, so many boards can share it.
@@ -98,4 +98,36 @@ fn first_difference(a: Segment, b: Segment) -> Address? {
   }
 
   none
+}
+
+// ## Runs
+
+// Returns the same bytes, with one segment for each unbroken run of addresses.
+pub fn runs_of(segments: [Segment]) -> List<Segment> {
+  proved require are_in_order(segments), all_agree(segments)
+
+  var runs = List<Segment>(), done = 0
+  while done < segments.size {
+    (run, count) = first_run(segments[done..])
+    runs.push(run)
+    done += count
+  }
+
+  runs
+}
+
+// Joins the segments as far as the first gap, and says how many those were.
+fn first_run(segments: [Segment]) -> (Segment, Int) {
+  proved require segments.size > 0, are_in_order(segments), all_agree(segments)
+
+  address = segments[0].address
+  var bytes = List<u8>(), count = 0
+  while count < segments.size and segments[count].address <= address + bytes.size {
+    next = segments[count]
+    overlap = address + bytes.size - next.address
+    if overlap < next.payload.size() { bytes.extend(next.payload.bytes[overlap..]) }
+    count += 1
+  }
+
+  (Segment { address, payload: Payload.of(bytes) }, count)
 }
