@@ -1,4 +1,5 @@
 // Small values that the tests of several modules share.
+import codec
 import ./board { Board, Protected, Region }
 import ./segment { Payload, Segment }
 import ./span { Span }
@@ -28,4 +29,12 @@ pub fn piece(address: Int, text: Str, boards: Str) -> Piece {
 pub fn small_board() -> Board {
   regions: List<Region> = [region(16, 2, 4), region(24, 1, 8), region(32, 1, 16), region(64, 2, 6)]
   Board.new("small", regions, [Protected { name: "trim", span: span(23, 24) }])
+}
+
+// A line of Intel HEX, which is worked out without the program's code.
+pub fn hex_line(type_code: u8, offset: Int, bytes: [u8]) -> Text {
+  var fields: List<u8> = [u8(bytes.size), u8(offset / 256), u8(offset % 256), type_code]
+  fields.extend(bytes)
+  fields.push(u8((-fields.sum(byte => Int(byte))).floor_mod(256)))
+  ":{codec.hex(fields).upper_ascii()}\n"
 }
