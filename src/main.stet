@@ -12,7 +12,7 @@ import ./segment { Payload, Segment }
 import ./span { address_count, address_text }
 import ./tables { Pool }
 import ./target { Refusal, Target, spare }
-import ./update { Piece, UnknownBoard, Update }
+import ./update { Input, UnknownBoard, Update }
 import ./update_file { Loaded }
 
 // Builds one firmware update for several boards, and shows what it would do to each.
@@ -211,16 +211,16 @@ fn check_unprotected(board: Board) {
   )
 }
 
-fn assemble(boards: [Board], pieces: [Piece]) -> Update {
+fn assemble(boards: [Board], inputs: [Input]) -> Update {
   proved require are_named_apart(boards)
-  claim if succeeds { update.assemble(boards, pieces) returned result }
+  claim if succeeds { update.assemble(boards, inputs) returned result }
 
-  update.assemble(boards, pieces) catch failure {
+  update.assemble(boards, inputs) catch failure {
     match failure {
       UnknownBoard(unknown) =>
-        fail no_such_board(unknown.piece, unknown.board, boards.map(board => board.name))
+        fail no_such_board(unknown.input, unknown.board, boards.map(board => board.name))
       Refusal(refusal) => {
-        names = update.culprits(pieces, refusal).join(", ")
+        names = update.culprits(inputs, refusal).join(", ")
         fail refused("{refusal} (see {names})")
       }
     }
@@ -301,15 +301,16 @@ fn read_board(file: cli.File, name: Str) -> Board {
     else fail no_such_board(file.text(), name, boards.map(board => board.name))
 }
 
-spec fn is_piece_from(piece: Piece, file: cli.File, address_word: Str, board_names: Str) -> Bool {
-  numbers.parse_address(address_word) == piece.segment.address
+spec fn is_piece_from(piece: Input, file: cli.File, address_word: Str, board_names: Str) -> Bool {
+  piece.segments is [segment]
+    and numbers.parse_address(address_word) == segment.address
     and piece.boards.map(name => name.bytes) == board_names.parts(',')
     and any io.read(path, _) returned bytes {
-      path == file.path() and bytes == piece.segment.payload.bytes
+      path == file.path() and bytes == segment.payload.bytes
     }
 }
 
-fn read_pieces(given: Pieces) -> List<Piece> {
+fn read_pieces(given: Pieces) -> List<Input> {
   claim if succeeds {
     result.size == given.size
       and every i, piece in result { is_piece_from(piece, given[i].0, given[i].1, given[i].2) }
@@ -319,7 +320,7 @@ fn read_pieces(given: Pieces) -> List<Piece> {
   given.map(((file, address, names)) => read_piece(file, address, names, edit pool))
 }
 
-fn read_piece(file: cli.File, address_word: Str, board_names: Str, edit pool: Pool) -> Piece {
+fn read_piece(file: cli.File, address_word: Str, board_names: Str, edit pool: Pool) -> Input {
   claim if succeeds { is_piece_from(result, file, address_word, board_names) }
 
   name = file.text()
@@ -335,7 +336,7 @@ fn read_piece(file: cli.File, address_word: Str, board_names: Str, edit pool: Po
   if bytes.is_empty() { fail bad_input("{name}: it's empty") }
   payload = pool.share(Payload.of(bytes))
   segment = Segment.of(address, payload) else panic("the read was limited to what fits")
-  Piece { name, segment, boards: board_names.split(',').map(each => copy each) }
+  Input { name, segments: [segment], boards: board_names.split(',').map(each => copy each) }
 }
 
 fn read_update(file: cli.File) -> Loaded {

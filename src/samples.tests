@@ -3,7 +3,7 @@ import codec
 import ./board { Board, Protected, Region }
 import ./segment { Payload, Segment }
 import ./span { Span }
-import ./update { Piece }
+import ./update { Input }
 
 pub fn span(start: Int, end: Int) -> Span { Span { start, end } }
 
@@ -16,10 +16,10 @@ pub fn segment_at(address: Int, text: Str) -> Segment {
 }
 
 // The piece is named by its own text.
-pub fn piece(address: Int, text: Str, boards: Str) -> Piece {
-  Piece {
+pub fn piece(address: Int, text: Str, boards: Str) -> Input {
+  Input {
     name: text,
-    segment: segment_at(address, text),
+    segments: [segment_at(address, text)],
     boards: boards.split(',').map(name => copy name),
   }
 }

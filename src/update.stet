@@ -3,8 +3,8 @@ import ./board { Board, are_named_apart }
 import ./segment { Segment }
 import ./target { Refusal, Target, is_safe }
 
-// A segment, and the boards that it's meant for. `name` is only for messages.
-pub data Piece { name: Text, segment: Segment, boards: List<Text> }
+// One file's pieces, and the boards that they're meant for. `name` is only for messages.
+pub data Input { name: Text, segments: List<Segment>, boards: List<Text> }
 
 pub type Update { pub readonly targets: List<Target> }
   claim have_distinct_names(@targets)
@@ -15,7 +15,7 @@ pub spec fn have_distinct_names(targets: [Target]) -> Bool {
   }
 }
 
-pub data UnknownBoard { piece: Text, board: Text }
+pub data UnknownBoard { input: Text, board: Text }
 
 // Returns none if two of the boards have the same name.
 pub fn Update.of(take targets: List<Target>) -> Update? {
@@ -44,83 +44,86 @@ pub fn Update.target_named(self, name: Str) -> read Target? {
   @targets.first_where(target => target.board.name == name)
 }
 
-pub spec fn segments_meant_for(board: Board, pieces: [Piece]) -> [Segment] {
-  pieces.filter(piece => piece.boards.has(board.name)).map(piece => piece.segment)
+pub spec fn segments_meant_for(board: Board, inputs: [Input]) -> [Segment] {
+  inputs.filter(input => input.boards.has(board.name)).flat_map(input => input.segments)
 }
 
 // Fails with the first board's Refusal if any board can't take its pieces.
-pub fn assemble(boards: [Board], pieces: [Piece]) -> Update {
+pub fn assemble(boards: [Board], inputs: [Input]) -> Update {
   proved require are_named_apart(boards)
   claim if succeeds {
     result.targets.size == boards.size and every i, target in result.targets {
       target.board == boards[i]
-        and is_permutation(target.segments, segments_meant_for(boards[i], pieces))
+        and is_permutation(target.segments, segments_meant_for(boards[i], inputs))
     }
   }
 
   // A piece is never dropped because its board's name was mistyped.
-  claim if succeeds { name_known_boards(pieces, boards) }
+  claim if succeeds { name_known_boards(inputs, boards) }
 
   // Nothing is refused without a reason.
   claim if fails {
-    not name_known_boards(pieces, boards)
-      or any board in boards { not is_safe(board, segments_meant_for(board, pieces)) }
+    not name_known_boards(inputs, boards)
+      or any board in boards { not is_safe(board, segments_meant_for(board, inputs)) }
   }
 
-  check_board_names(pieces, boards)
+  check_board_names(inputs, boards)
   var targets = List<Target>()
   for i, board in boards {
     invariant targets.size == i
     invariant every k, target in targets {
       target.board == boards[k]
-        and is_permutation(target.segments, segments_meant_for(boards[k], pieces))
+        and is_permutation(target.segments, segments_meant_for(boards[k], inputs))
     }
 
-    targets.push(target_for(board, pieces))
+    targets.push(target_for(board, inputs))
   }
 
   Update.of(targets) else panic("the boards have distinct names")
 }
 
-pub spec fn name_known_boards(pieces: [Piece], boards: [Board]) -> Bool {
-  every piece in pieces {
-    every name in piece.boards {
+pub spec fn name_known_boards(inputs: [Input], boards: [Board]) -> Bool {
+  every input in inputs {
+    every name in input.boards {
       any board in boards { board.name == name }
     }
   }
 }
 
-fn check_board_names(pieces: [Piece], boards: [Board]) {
-  claim succeeds == name_known_boards(pieces, boards)
+fn check_board_names(inputs: [Input], boards: [Board]) {
+  claim succeeds == name_known_boards(inputs, boards)
 
-  for piece in pieces {
-    if piece.boards.first_where(name => not boards.any(board => board.name == name)) is some(name) {
-      fail UnknownBoard { piece: piece.name, board: name }
+  for input in inputs {
+    if input.boards.first_where(name => not boards.any(board => board.name == name)) is some(name) {
+      fail UnknownBoard { input: input.name, board: name }
     }
   }
 }
 
-fn target_for(board: Board, pieces: [Piece]) -> Target {
-  claim succeeds == is_safe(board, segments_meant_for(board, pieces))
+fn target_for(board: Board, inputs: [Input]) -> Target {
+  claim succeeds == is_safe(board, segments_meant_for(board, inputs))
   claim if succeeds {
-    result.board == board and is_permutation(result.segments, segments_meant_for(board, pieces))
+    result.board == board and is_permutation(result.segments, segments_meant_for(board, inputs))
   }
 
   var segments = List<Segment>()
-  for i, piece in pieces {
-    invariant segments == segments_meant_for(board, pieces[..i])
+  for i, input in inputs {
+    invariant segments == segments_meant_for(board, inputs[..i])
 
-    if piece.boards.has(board.name) { segments.push(piece.segment) }
+    if input.boards.has(board.name) { segments.extend(input.segments) }
   }
 
   segments.sort_by(segment => segment.address)
   Target.new(board, segments)
 }
 
-// Returns the names of the pieces that a refusal is about.
-pub fn culprits(pieces: [Piece], refusal: Refusal) -> List<Text> {
+// Returns the names of the inputs that a refusal is about.
+pub fn culprits(inputs: [Input], refusal: Refusal) -> List<Text> {
   place = refusal.hazard.place()
-  pieces
-    .filter(piece => piece.boards.has(refusal.board) and piece.segment.span().overlaps(place))
-    .map(piece => piece.name)
+  inputs
+    .filter(
+      input => input.boards.has(refusal.board)
+        and input.segments.any(segment => segment.span().overlaps(place))
+    )
+    .map(input => input.name)
 }

@@ -36,7 +36,7 @@ test "one board's refusal stops the whole update" {
 
 test "a piece for a board that doesn't exist is refused" {
   expect assemble(boards(), [piece(32, "a", "small,smal")]) fails UnknownBoard {
-    piece: "a",
+    input: "a",
     board: "smal",
   }
 }
@@ -44,4 +44,15 @@ test "a piece for a board that doesn't exist is refused" {
 test "two boards can't have one name" {
   target = Target.new(small_board(), [])
   expect Update.of([target, target]) is none
+}
+
+test "each of an input's segments is a piece of its own" {
+  input = Input {
+    name: "two",
+    segments: [segment_at(20, "a"), segment_at(22, "b")],
+    boards: ["plain"],
+  }
+
+  expect segments_of(assemble(boards(), [input, piece(21, "c", "plain")]), "plain")
+    == [segment_at(20, "a"), segment_at(21, "c"), segment_at(22, "b")]
 }
