@@ -5,6 +5,7 @@ import system
 import ./board { Board, are_named_apart, have_same_sectors }
 import ./board_file
 import ./erasing { is_erased }
+import ./hex_file
 import ./image
 import ./numbers
 import ./report
@@ -23,11 +24,13 @@ type Command =
   | apply(update: cli.File, board: Text, Apply)  // write the flash image that the update leaves
 
 data Build {
-  pieces: Pieces,  // put FILE at ADDRESS on BOARDS, such as rev-a,rev-b
-  out: cli.File,   // where to write the update
+  pieces: Pieces,       // put FILE at ADDRESS on BOARDS, such as rev-a,rev-b
+  hex_files: HexFiles,  // put the bytes of an Intel HEX file on BOARDS, at its own addresses
+  out: cli.File,        // where to write the update
 }
 
-type Pieces = List<(cli.File, Text, Text)> where it.size > 0, "is needed"
+type Pieces = List<(cli.File, Text, Text)>
+type HexFiles = List<(cli.File, Text)>
 
 data Plan {
   boards: cli.File?,  // check the update against this board file too
@@ -43,7 +46,9 @@ data Apply {
 Command is cli.Cli
 
 Build is cli.Cli {
-  pieces as "-p --piece FILE ADDRESS BOARDS", out as "-o --out UPDATE"
+  pieces as "-p --piece FILE ADDRESS BOARDS",
+  hex_files as "--hex FILE BOARDS",
+  out as "-o --out UPDATE"
 }
 
 Plan is cli.Cli { boards as "--boards FILE" }
@@ -110,13 +115,18 @@ fn build(boards_file: cli.File, options: Build) {
   claim before io.read_text(input, _) { is_apart(input, options.out.path()) }
   claim before io.read(input, _) { is_apart(input, options.out.path()) }
 
-  // What's saved is the update for the board file and for every --piece.
-  claim before assemble(boards, pieces) {
-    read_boards(boards_file) returned boards and read_pieces(options.pieces) returned pieces
+  // What's saved is the update for the board file and for every --piece and --hex.
+  claim before assemble(boards, inputs) {
+    read_boards(boards_file) returned boards
+      and read_inputs(options.pieces, options.hex_files) returned inputs
   }
 
   claim before save(_, bytes) {
     last assemble returned built and bytes == update_file.encode(built)
+  }
+
+  if options.pieces.is_empty() and options.hex_files.is_empty() {
+    fail bad_input("--piece or --hex is needed (see --help)")
   }
 
   out = options.out.path()
@@ -127,9 +137,15 @@ fn build(boards_file: cli.File, options: Build) {
     protect_input(file, out)
   }
 
+  for i, (file, _) in options.hex_files {
+    invariant every hex in options.hex_files[..i] { is_apart(hex.0.path(), out) }
+
+    protect_input(file, out)
+  }
+
   boards = read_boards(boards_file)
-  pieces = read_pieces(options.pieces)
-  save(out, update_file.encode(assemble(boards, pieces)))
+  inputs = read_inputs(options.pieces, options.hex_files)
+  save(out, update_file.encode(assemble(boards, inputs)))
 }
 
 fn plan(file: cli.File, board: Str, options: Plan) {
@@ -310,14 +326,17 @@ spec fn is_piece_from(piece: Input, file: cli.File, address_word: Str, board_nam
     }
 }
 
-fn read_pieces(given: Pieces) -> List<Input> {
+// The pieces come first, since segments at one address keep this order.
+fn read_inputs(pieces: Pieces, hex_files: HexFiles) -> List<Input> {
   claim if succeeds {
-    result.size == given.size
-      and every i, piece in result { is_piece_from(piece, given[i].0, given[i].1, given[i].2) }
+    result.size == pieces.size + hex_files.size
+      and every i, piece in pieces { is_piece_from(result[i], piece.0, piece.1, piece.2) }
   }
 
   var pool = Pool()
-  given.map(((file, address, names)) => read_piece(file, address, names, edit pool))
+  var inputs = pieces.map(((file, address, names)) => read_piece(file, address, names, edit pool))
+  inputs.append(hex_files.map(((file, names)) => read_hex(file, names, edit pool)))
+  inputs
 }
 
 fn read_piece(file: cli.File, address_word: Str, board_names: Str, edit pool: Pool) -> Input {
@@ -337,6 +356,14 @@ fn read_piece(file: cli.File, address_word: Str, board_names: Str, edit pool: Po
   payload = pool.share(Payload.of(bytes))
   segment = Segment.of(address, payload) else panic("the read was limited to what fits")
   Input { name, segments: [segment], boards: board_names.split(',').map(each => copy each) }
+}
+
+fn read_hex(file: cli.File, board_names: Str, edit pool: Pool) -> Input {
+  name = file.text()
+  text = io.read(file.path()) catch e { fail bad_input(e.unquoted()) }
+  runs = hex_file.parse(text) catch mistake { fail bad_input("{name}: {mistake}") }
+  segments = runs.map(run => Segment { address: run.address, payload: pool.share(run.payload) })
+  Input { name, segments, boards: board_names.split(',').map(each => copy each), is_hex: true }
 }
 
 fn read_update(file: cli.File) -> Loaded {

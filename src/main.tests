@@ -6,6 +6,7 @@ import server/scenarios {
 }
 
 import ./model { Chip, Parts, Placed, Revision, Side }
+import ./samples { hex_line }
 
 const boards_text = """
   board rev-a
@@ -633,6 +634,150 @@ test "--boards and --blank agree with the model" (
         == exit_code
       expect read_file_bytes("image") == if exit_code == 0 { after } else { copy "old".bytes }
     }
+  })
+}
+
+// ## Intel HEX
+
+const hex_end = ":00000001FF\n"
+
+const banked_a = "board a\nsectors 0x0800ffc0 8 x 16\nprotect 0x0800ffd4 4 calibration\n"
+const banked_others = """
+  board b
+  sectors 0x0800ffc0 2 x 64
+  board c
+  sectors 0x12340 4 x 16
+  protect 0x1236f 1 serial
+  """
+
+const linker_output = """
+  :020000040800F2
+  :08FFFC0045464748494A4B4CB9
+  :04ffc0000010ffff2f
+  :04FFF80041424344FB
+  :020000040801F1
+  :040002004B4C4D4EC8
+  :040000050800FFF9F7
+  :00000001FF
+  """
+
+fn with_hex_update(scene: fn()) {
+  with_tool(() => {
+    write_file("boards.txt", banked_a + banked_others)
+    write_file("fw.hex", "{linker_output}\n\n".replace("\n", "\r\n"))
+    write_file("tag.bin", "MNop")
+    expect run_command("build boards.txt --out u.fwu --hex fw.hex a,b --piece tag.bin 0x08010004 a")
+      == CommandResult {}
+    scene()
+  })
+}
+
+// Has a data record for each of these offsets and texts.
+fn write_hex(name: Str, records: [(Int, Str)]) {
+  write_file(name, records.map(((offset, text)) => hex_line(0, offset, text)).join("") + hex_end)
+}
+
+test "each run of a HEX file is a piece, and its gaps aren't erased" with scenarios {
+  with_hex_update(() => {
+    expect_output(
+      "plan u.fwu a",
+      """
+        erase  0x0800ffc0-0x0800ffcf          16
+        erase  0x0800fff0-0x0800ffff          16
+        erase  0x08010000-0x0801000f          16
+        write  0x0800ffc0-0x0800ffc3           4
+        write  0x0800fff8-0x08010005          14
+        write  0x08010004-0x08010007           4
+        keep   0x0800ffd4-0x0800ffd7           4  calibration
+        a erases 3 sectors (48 bytes) and writes 3 segments (22 bytes)
+        """,
+    )
+  })
+}
+
+test "a mistake in a HEX file stops the build, and names the file" with scenarios {
+  with_hex_update(() => {
+    boot = ":020000040800F2\n:04FFC000424F4F5409\n"
+    (text, message) = each(
+      (
+        "{boot}{hex_end}:020000040801F1\n:040000004D41494ED7\n{hex_end}",
+        "line 4: this comes after the end record, so two files may have been joined",
+      ),
+      (
+        ":020000040800F2\n:04FFC000434F4F5409\n{hex_end}",
+        "line 2: the record doesn't match its checksum",
+      ),
+      ("{boot}", "it has no end record, so it may have been cut short"),
+      ("{hex_end}", "it has no data"),
+      (
+        "{boot}{hex_line(0, 0xffc1, "OX")}{hex_end}",
+        "records disagree about the byte at 0x0800ffc2",
+      ),
+    )
+
+    write_file("bad.hex", text)
+    expect_no_build("boards.txt --hex fw.hex b --hex bad.hex a", 2, "bad.hex: {message}")
+  })
+}
+
+test "the rules for pieces apply to a HEX file" with scenarios {
+  with_hex_update(() => {
+    write_file(
+      "seg.hex",
+      ":020000021234B6\n:0200000041427B\n:01002000439C\n:0400000312340000B3\n{hex_end}",
+    )
+    expect_no_build(
+      "boards.txt --hex seg.hex c",
+      1,
+      "refused: board c: erasing sector 0x00012360-0x0001236f would destroy serial at 0x0001236f-0x0001236f (see seg.hex)",
+    )
+    expect_no_build(
+      "boards.txt --hex seg.hex a",
+      1,
+      "refused: board a: 0x00012340 isn't in any sector (see seg.hex)",
+    )
+    expect_no_build(
+      "boards.txt --hex fw.hex a -p tag.bin 0x08010003 a",
+      1,
+      "refused: board a: pieces disagree about the byte at 0x08010003 (see tag.bin, fw.hex)",
+    )
+    expect_no_build(
+      "boards.txt --hex fw.hex a,d",
+      2,
+      "fw.hex: no board is named \"d\": the boards are a, b, c",
+    )
+    expect_no_build("boards.txt --hex gone a", 2, "gone: no such file or folder")
+    expect_no_build("boards.txt", 2, "--piece or --hex is needed (see --help)")
+    expect run_command("build boards.txt --hex fw.hex a -o ./fw.hex")
+      == stopped(2, "fw.hex: --out would overwrite this input")
+  })
+}
+
+test "a refusal names a HEX file once, and only if it's involved" with scenarios {
+  with_tool(() => {
+    write_hex("two", [(0x104, "a"), (0x106, "p")])
+    write_hex("around", [(0x103, "x"), (0x108, "x")])
+    expect_no_build(
+      "boards --hex two rev-a --hex around rev-a --hex two rev-a -p app 0x104 rev-a -p app 0x104 rev-a",
+      1,
+      "refused: board rev-a: erasing sector 0x00000104-0x00000107 would destroy trim at 0x00000107-0x00000107 (see app, app, two)",
+    )
+  })
+}
+
+test "segments at one address have --piece before --hex, and share payloads" with scenarios {
+  with_tool(() => {
+    write_hex("long", [(0x100, "apple"), (0x10a, "app")])
+    write_hex("short", [(0x100, "ap")])
+    write_file("a", "a")
+    expect run_command(
+      "build boards --hex long rev-b -p app 0x100 rev-b --hex short rev-b -p a 0x100 rev-b -o u"
+    ) == CommandResult {}
+    expect steps_in(run_command("plan u rev-b").stdout, "write")
+      == [(0x100, 3), (0x100, 1), (0x100, 5), (0x100, 2), (0x10a, 3)]
+
+    file = read_file_bytes("u") else panic("the update was saved")
+    expect update_file.decode(file).tables.payloads.size == 4
   })
 }
 

@@ -3,8 +3,8 @@ import ./board { Board, are_named_apart }
 import ./segment { Segment }
 import ./target { Refusal, Target, is_safe }
 
-// One file's pieces, and the boards that they're meant for. `name` is only for messages.
-pub data Input { name: Text, segments: List<Segment>, boards: List<Text> }
+// One file's pieces, and the boards that they're meant for. `name` and `is_hex` are for messages.
+pub data Input { name: Text, segments: List<Segment>, boards: List<Text>, is_hex: Bool = false }
 
 pub type Update { pub readonly targets: List<Target> }
   claim have_distinct_names(@targets)
@@ -117,13 +117,17 @@ fn target_for(board: Board, inputs: [Input]) -> Target {
   Target.new(board, segments)
 }
 
-// Returns the names of the inputs that a refusal is about.
+// Returns the names of the inputs that a refusal is about. A HEX file is only named once.
 pub fn culprits(inputs: [Input], refusal: Refusal) -> List<Text> {
   place = refusal.hazard.place()
-  inputs
-    .filter(
-      input => input.boards.has(refusal.board)
-        and input.segments.any(segment => segment.span().overlaps(place))
-    )
-    .map(input => input.name)
+  var names = List<Text>(), named = Set<Text>()
+  for input in inputs {
+    if not input.boards.has(refusal.board) or (input.is_hex and named.has(input.name)) { continue }
+    if input.segments.any(segment => segment.span().overlaps(place)) {
+      names.push(input.name)
+      named.add(input.name)
+    }
+  }
+
+  names
 }
