@@ -129,6 +129,14 @@ fn build(boards_file: cli.File, options: Build) {
     fail bad_input("--piece or --hex is needed (see --help)")
   }
 
+  for (file, _, _) in options.pieces {
+    if has_hex_name(file.text()) {
+      fail bad_input(
+        "{file.text()}: --piece would flash this as text: use --hex FILE BOARDS for Intel HEX"
+      )
+    }
+  }
+
   out = options.out.path()
   protect_input(boards_file, out)
   for i, (file, _, _) in options.pieces {
@@ -146,6 +154,10 @@ fn build(boards_file: cli.File, options: Build) {
   boards = read_boards(boards_file)
   inputs = read_inputs(options.pieces, options.hex_files)
   save(out, update_file.encode(assemble(boards, inputs)))
+}
+
+fn has_hex_name(name: Str) -> Bool {
+  name.ends_with_no_case_ascii(".hex") or name.ends_with_no_case_ascii(".ihex")
 }
 
 fn plan(file: cli.File, board: Str, options: Plan) {

@@ -781,6 +781,26 @@ test "segments at one address have --piece before --hex, and share payloads" wit
   })
 }
 
+test "a piece with a HEX file's name is refused before it's read" with scenarios {
+  with_hex_update(() => {
+    name = each("fw.hex", "gone.HEX", "gone.ihex", "gone/fw.bin.iHex", ".hex")
+    expect_no_build(
+      "boards.txt -p gone 0x0800ffc0 b --piece {name} 0x0800ffc0 b",
+      2,
+      "{name}: --piece would flash this as text: use --hex FILE BOARDS for Intel HEX",
+    )
+  })
+}
+
+test "a piece with any other name is flashed as it is" with scenarios {
+  with_tool(() => {
+    name = each("hex", "fwhex", "fw.hex.bin", "fw.xhex")
+    write_file(name, hex_end)
+    expect run_command("build boards -p {name} 0x100 rev-b -o u") == CommandResult {}
+    expect steps_in(run_command("plan u rev-b").stdout, "write") == [(0x100, hex_end.size)]
+  })
+}
+
 // ## Memory
 
 const kib = 1 << 10
