@@ -44,6 +44,16 @@ pub fn parse(line: [u8]) -> Record {
   Record { kind, offset: fields.load_be16(1), bytes }
 }
 
+// Returns the record's line in capitals, without a line ending.
+pub fn Record.line(self) -> List<u8> {
+  var fields: List<u8> = [u8(@bytes.size)]
+  fields.put_be16(@offset)
+  fields.push(@kind.code)
+  fields.extend(@bytes)
+  fields.push(checksum(fields))
+  concat([":", codec.hex(fields).bytes.upper_ascii()])
+}
+
 // Returns the byte that brings the sum to a multiple of 256.
 fn checksum(fields: [u8]) -> u8 {
   var rest: u8 = 0

@@ -39,3 +39,8 @@ test "a record with any one digit changed is refused" {
   line[at] = digit
   expect parse(line) fails _
 }
+
+test "a record is written in capitals" {
+  expect record(:data, 0xffc0, [0, 0x10, 0xff, 0xff]).line() == ":04FFC0000010FFFF2F".bytes
+  expect record(:end, 0, []).line() == ":00000001FF".bytes
+}
