@@ -5,6 +5,7 @@ import system
 import ./board { Board, are_named_apart, have_same_sectors }
 import ./board_file
 import ./erasing { is_erased }
+import ./hex_export
 import ./hex_file
 import ./image
 import ./numbers
@@ -22,6 +23,7 @@ type Command =
   | show(update: cli.File)  // check an update, and list its boards, segments and payloads
   | plan(update: cli.File, board: Text, Plan)  // print the sectors that a board has to erase
   | apply(update: cli.File, board: Text, Apply)  // write the flash image that the update leaves
+  | export(update: cli.File, board: Text, Export)  // write a board's segments as Intel HEX
 
 data Build {
   pieces: Pieces,       // put FILE at ADDRESS on BOARDS, such as rev-a,rev-b
@@ -43,6 +45,11 @@ data Apply {
   out: cli.File,      // where to write the image
 }
 
+data Export {
+  boards: cli.File?,  // check the update against this board file too
+  out: cli.File,      // where to write the HEX file
+}
+
 Command is cli.Cli
 
 Build is cli.Cli {
@@ -56,6 +63,8 @@ Plan is cli.Cli { boards as "--boards FILE" }
 Apply is cli.Cli {
   boards as "--boards FILE", before as "-b --before IMAGE", out as "-o --out IMAGE"
 }
+
+Export is cli.Cli { boards as "--boards FILE", out as "-o --out FILE" }
 
 table Outcome | exit_code: u8 {
   refused     | 1
@@ -84,7 +93,10 @@ fn main() -> u8 {
 fn run(command: Command) {
   claim save.calls.size <= 1
   claim if command is :show(_) | :plan(_, _, _) { save never called }
-  claim if succeeds and command is :build(_, _) | :apply(_, _, _) { save returned _ }
+  claim if succeeds and command is :build(_, _) | :apply(_, _, _) | :export(_, _, _) {
+    save returned _
+  }
+
   claim if fails Stop { outcome: :refused | :bad_input, .. } {
     save never called and print never called
   }
@@ -93,6 +105,7 @@ fn run(command: Command) {
   claim before build(file, options) { command == :build(file, options) }
   claim before plan(file, board, options) { command == :plan(file, board, options) }
   claim before apply(file, board, options) { command == :apply(file, board, options) }
+  claim before export(file, board, options) { command == :export(file, board, options) }
 
   // `plan` prints the plan of the board that was asked for.
   claim if succeeds and command is :plan(file, board, _) {
@@ -104,6 +117,7 @@ fn run(command: Command) {
     :show(file) => print(report.contents(read_update(file).tables))
     :plan(file, board, options) => plan(file, board, options)
     :apply(file, board, options) => apply(file, board, options)
+    :export(file, board, options) => export(file, board, options)
   }
 }
 
@@ -237,6 +251,26 @@ fn check_unprotected(board: Board) {
   fail bad_input(
     "board {board.name} has {area.name} at {area.span}: give --before IMAGE to keep it, or --blank to start from blank flash"
   )
+}
+
+fn export(file: cli.File, board: Str, options: Export) {
+  // It only writes to --out, and never reads from there.
+  claim before save(path, _) { path == options.out.path() }
+  claim before io.read_text(input, _) { is_apart(input, options.out.path()) }
+  claim before io.read(input, _) { is_apart(input, options.out.path()) }
+
+  // With --boards, the update has passed the check against that file.
+  claim before save(_, _) {
+    last read_target(file, board) returned target and passes(target, options.boards)
+  }
+
+  out = options.out.path()
+  protect_input(file, out)
+  if options.boards is some(boards_file) { protect_input(boards_file, out) }
+
+  target = read_target(file, board)
+  if options.boards is some(boards_file) { _ = check_against(boards_file, target) }
+  save(out, hex_export.encode(target))
 }
 
 fn assemble(boards: [Board], inputs: [Input]) -> Update {

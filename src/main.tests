@@ -286,7 +286,7 @@ test "a board with no pieces has nothing to do" with scenarios {
 
 test "a file that isn't a whole update is refused" with scenarios {
   with_tool(() => {
-    command = each("show u", "plan u rev-a", "apply u rev-a -o image")
+    command = each("show u", "plan u rev-a", "apply u rev-a -o image", "export u rev-a -o image")
     expect run_command(command) == stopped(1, "refused: u: it isn't an update file")
 
     expect run_command(build_both) == CommandResult {}
@@ -431,7 +431,8 @@ fn expect_stop(command: Str, exit_code: u8, message: Str) {
   expect names.map(name => read_file_bytes(name)) == contents
 }
 
-fn expect_both_stop(arguments: Str, exit_code: u8, message: Str) {
+fn expect_all_stop(arguments: Str, exit_code: u8, message: Str) {
+  expect_stop("export old.fwu {arguments} -o image", exit_code, message)
   expect_stop("plan old.fwu {arguments}", exit_code, message)
   for start in ["", "--blank", "--before gone"] {
     expect_stop("apply old.fwu {arguments} {start} -o image", exit_code, message)
@@ -440,7 +441,7 @@ fn expect_both_stop(arguments: Str, exit_code: u8, message: Str) {
 
 test "an old update is refused if it erases what's protected today" with scenarios {
   with_old_update(() => {
-    expect_both_stop(
+    expect_all_stop(
       "a --boards today.txt",
       1,
       "refused: board a: erasing sector 0x00001010-0x0000101f would destroy trim at 0x0000101f-0x0000101f (see today.txt)",
@@ -454,7 +455,7 @@ test "sectors that differ are refused, before the protected areas are looked at"
       "resized.txt",
       "board b\nsectors 0x1000 4 x 16\n" + each("", "protect 0x100e 1 trim"),
     )
-    expect_both_stop(
+    expect_all_stop(
       "b --boards resized.txt",
       1,
       "refused: board b: its sectors differ between the update and resized.txt",
@@ -486,16 +487,16 @@ test "an update that passes has the same plan and image as without --boards" wit
 
 test "the --boards file has to be right throughout, and to have the board" with scenarios {
   with_old_update(() => {
-    expect_both_stop("b --boards gone", 2, "gone: no such file or folder")
-    expect_both_stop("b --boards empty", 2, "empty: no board is named \"b\": there are none")
-    expect_both_stop(
+    expect_all_stop("b --boards gone", 2, "gone: no such file or folder")
+    expect_all_stop("b --boards empty", 2, "empty: no board is named \"b\": there are none")
+    expect_all_stop(
       "b --boards boards",
       2,
       "boards: no board is named \"b\": the boards are rev-a, rev-b",
     )
 
     write_file("today.txt", "{old_b}board c")
-    expect_both_stop("b --boards today.txt", 2, "today.txt: line 3: board c: it has no sectors")
+    expect_all_stop("b --boards today.txt", 2, "today.txt: line 3: board c: it has no sectors")
   })
 }
 
@@ -509,7 +510,7 @@ test "the update's own map is still checked, and first" with scenarios {
     file.put_be32(crc.crc32(0, file))
     write_file("old.fwu", file)
 
-    expect_both_stop(
+    expect_all_stop(
       "a --boards {each("old.txt", "gone")}",
       1,
       "refused: old.fwu: board a: erasing sector 0x00001000-0x0000100f would destroy calibration at 0x00001000-0x00001003",
@@ -519,7 +520,8 @@ test "the update's own map is still checked, and first" with scenarios {
 
 test "a second --boards doesn't take the place of the first" with scenarios {
   with_old_update(() => {
-    command = each("plan old.fwu a", "apply old.fwu a --blank -o image")
+    command =
+      each("plan old.fwu a", "apply old.fwu a --blank -o image", "export old.fwu a -o image")
     answer = run_command("{command} --boards today.txt --boards old.txt")
     expect answer.exit_code == 2 and answer.stdout == "" and answer.stderr.contains("--boards")
     expect read_file("image") == "old"
@@ -799,6 +801,59 @@ test "a piece with any other name is flashed as it is" with scenarios {
     expect run_command("build boards -p {name} 0x100 rev-b -o u") == CommandResult {}
     expect steps_in(run_command("plan u rev-b").stdout, "write") == [(0x100, hex_end.size)]
   })
+}
+
+test "export writes each byte once, and a refusal leaves that file" with scenarios {
+  with_hex_update(() => {
+    exported = """
+      :020000040800F2
+      :04FFC0000010FFFF2F
+      :08FFF8004142434445464748DD
+      :020000040801F1
+      :08000000494A4B4C4D4E6F7054
+      :00000001FF
+
+      """
+
+    expect run_command("export u.fwu a --out a.hex {each("", "--boards boards.txt")}")
+      == CommandResult {}
+    expect read_file("a.hex") == exported
+
+    write_file("today.txt", "{banked_a}protect 0x0801000f 1 trim\n{banked_others}")
+    expect run_command("export u.fwu a --boards today.txt --out a.hex") == stopped(
+      1,
+      "refused: board a: erasing sector 0x08010000-0x0801000f would destroy trim at 0x0801000f-0x0801000f (see today.txt)",
+    )
+    expect read_file("a.hex") == exported
+
+    expect run_command("export u.fwu c --out c.hex") == CommandResult {}
+    expect read_file("c.hex") == hex_end
+  })
+}
+
+test "export stops for a mistake as apply does" with scenarios {
+  with_old_update(() => {
+    input = each("old.fwu", "today.txt")
+    expect_stop(
+      "export old.fwu b --boards today.txt -o ./{input}",
+      2,
+      "{input}: --out would overwrite this input",
+    )
+    expect_stop(
+      "export old.fwu c -o image",
+      2,
+      "old.fwu: no board is named \"c\": the boards are a, b",
+    )
+    expect_stop("export old.fwu a -o gone/image", 3, "gone/image: no such file or folder")
+    for options in ["", "-o image --blank", "-o image --before app.bin"] {
+      expect run_command("export old.fwu a {options}").exit_code == 2
+        and read_file("image") == "old"
+    }
+  })
+}
+
+test "whatever fails, the exported file is the old one or the new one" with scenarios {
+  with_old_update(() => check_all_or_nothing("export old.fwu a -o image"))
 }
 
 // ## Memory
