@@ -5,7 +5,7 @@ import server/scenarios {
   CommandResult, check_all_or_nothing, read_file, read_file_bytes, run_command, write_file,
 }
 
-import ./model { Chip, Parts, Placed, Revision, Side }
+import ./model { Chip, HexFile, Parts, Placed, Revision, Side }
 import ./samples { hex_line }
 
 const boards_text = """
@@ -364,7 +364,7 @@ fn steps_in(plan: Str, verb: Str) -> List<(Int, Int)> {
   })
 }
 
-test "build, plan and apply agree with the model" (left: Chip, right: Chip, parts: Parts)
+test "build, plan, apply and export agree with the model" (left: Chip, right: Chip, parts: Parts)
     with scenarios {
   chips = [left, right]
   pieces = parts.map(part => part.place(left, right))
@@ -398,6 +398,9 @@ test "build, plan and apply agree with the model" (left: Chip, right: Chip, part
       expect run_command("apply u {side.name} --before dump -o image") == CommandResult {}
       expect read_file_bytes("image")
         == flash.map(address => effects[i].byte_at(address, old_byte(address)))
+
+      expect run_command("export u {side.name} -o hex") == CommandResult {}
+      expect read_file("hex") == model.exported(effects[i].written)
     }
   })
 }
@@ -618,6 +621,9 @@ test "--boards and --blank agree with the model" (
     planned = run_command("plan u left --boards today")
     expect planned.exit_code == if is_accepted { 0 } else { 1 }
     expect planned.stdout == if is_accepted { run_command("plan u left").stdout } else { "" }
+
+    expect run_command("export u left --boards today -o hex").exit_code == planned.exit_code
+    expect read_file("hex") == if is_accepted { model.exported(effect.written) } else { none }
 
     for start in Start.all {
       exit_code: u8 = match start {
@@ -856,6 +862,28 @@ test "whatever fails, the exported file is the old one or the new one" with scen
   with_old_update(() => check_all_or_nothing("export old.fwu a -o image"))
 }
 
+test "--hex and export agree with the model" (file: HexFile) with scenarios {
+  (text, reading) = file.spell_out()
+  with_tool(() => {
+    write_file("boards", "board a\nsectors 0 0x10000 x 64K")
+    write_file("in", text)
+    built = run_command("build boards --hex in a -o u")
+    match reading {
+      :mistake(words) => {
+        expect built.exit_code == 2 and read_file("u") == "old"
+        expect built.stderr.starts_with("fwimage: in: ") and built.stderr.contains(words)
+      }
+      :written(bytes) => {
+        expect built == CommandResult {}
+        expect steps_in(run_command("plan u a").stdout, "write")
+          == model.grouped(bytes, 1 << 32).map(run => (run[0], run.size))
+        expect run_command("export u a -o out") == CommandResult {}
+        expect read_file("out") == model.exported(bytes)
+      }
+    }
+  })
+}
+
 // ## Memory
 
 const kib = 1 << 10
@@ -897,6 +925,20 @@ test "--boards checks four billion sectors without listing them" with scenarios 
     )
     expect run_command("build boards -p app 0 a -o u") == CommandResult {}
     expect run_command("plan u a --boards today").exit_code == 0
+  })
+}
+
+test "a HEX file's gaps take no memory" with scenarios {
+  text = hex_line(4, 0, [0, 0])
+    + hex_line(0, 0, "a")
+    + hex_line(4, 0, [0xff, 0xff])
+    + hex_line(0, 0xffff, "z")
+    + hex_end
+  with_memory(4096 * kib, [("in", copy text.bytes)], () => {
+    write_file("boards", "board a\nsectors 0 0x1_0000_0000 x 1")
+    expect run_command("build boards --hex in a -o u") == CommandResult {}
+    expect run_command("export u a -o out") == CommandResult {}
+    expect read_file("out") == text
   })
 }
 

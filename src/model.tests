@@ -1,5 +1,6 @@
 // A slow model of the spec, which looks at one byte at a time and calls none of the program's code.
 // The generated boards are tiny, so that pieces often meet each other and the edges of sectors.
+import ./samples { hex_line }
 
 type Few = Int where 0 <= it <= 2
 type Length = Int where 1 <= it <= 5
@@ -124,4 +125,101 @@ pub fn Chip.effect(self, pieces: [Placed]) -> Effect? {
 pub fn Effect.byte_at(self, address: Int, before: u8) -> u8 {
   if @written.get(address) is some(byte) { return byte }
   if @erased.any(sector => sector.has(address)) { 0xff } else { before }
+}
+
+// ## Intel HEX
+
+// Offsets and bases stay close to where 16 bits wrap, so that records meet each other and the
+// limits.
+type NearZero = Int where -20 <= it <= 20
+type BaseNearZero = Int where -1 <= it <= 1
+type RecordSize = Int where 0 <= it <= 20
+
+pub type HexLine =
+  | bytes(offset: NearZero, size: RecordSize, spoiled: Spot?)
+  | type_02(BaseNearZero)
+  | type_04(BaseNearZero)
+  | start_address
+  | empty
+
+// `stray` puts a line that isn't a record, or an early end record, among the others.
+pub data HexFile { lines: List<HexLine>, stray: (Spot, Bool)?, is_loose: Bool }
+
+pub type Reading = written(Map<Int, u8>) | mistake(Text)
+
+fn wrapped(number: Int) -> Int { number.floor_mod(0x10000) }
+
+// Returns the file's text, and its bytes or a part of the message that refuses it.
+pub fn HexFile.spell_out(self) -> (Text, Reading) {
+  var text = "", line_number = 0, bad_lines = List<Int>(), written = Map<Int, u8>()
+  var base = 0, is_type_02 = false, disagrees = false
+  for i, line in @lines {
+    if @stray is some((spot, is_end)) and spot == i {
+      text.add(if is_end { ":00000001FF\n:0000000000\n" } else { "stray\n" })
+      line_number += if is_end { 2 } else { 1 }
+      bad_lines.push(line_number)
+    }
+
+    line_number += 1
+    match line {
+      :bytes(offset, size, spoiled) => {
+        start = base + wrapped(offset)
+        bytes =
+          List.filled_by(size, k => u8((start + k) % 127 + if spoiled == k { 129 } else { 0 }))
+        text.add(hex_line(0, wrapped(offset), bytes))
+        for k, byte in bytes {
+          if start + k > 0xffff_ffff or (is_type_02 and wrapped(offset) + k > 0xffff) {
+            bad_lines.push(line_number)
+          }
+
+          if written.get(start + k) is some(earlier) and earlier != byte { disagrees = true }
+          written[start + k] = byte
+        }
+      }
+      :type_02(value) | :type_04(value) => {
+        is_type_02 = line is :type_02(_)
+        base = wrapped(value) * if is_type_02 { 16 } else { 65_536 }
+        text.add(hex_line(if is_type_02 { 2 } else { 4 }, 0, u16(wrapped(value)).be_bytes()))
+      }
+      :start_address => text.add(hex_line(5, 0, "1234"))
+      :empty => text.add("\n")
+    }
+  }
+
+  text.add(":00000001FF\n")
+  if @is_loose { text = text.lower_ascii().trim_end().replace("\n", "\r\n") }
+  if bad_lines.first() is some(first) { return (text, :mistake("line {first}:")) }
+  if written.is_empty() { return (text, :mistake("no data")) }
+  (text, if disagrees { :mistake("disagree") } else { :written(written) })
+}
+
+// Returns the addresses in order, and starts a new group after a gap or at a multiple of `limit`.
+pub fn grouped(written: Map<Int, u8>, limit: Int) -> List<List<Int>> {
+  var groups = List<List<Int>>()
+  for address in written.keys().sorted() {
+    if address % limit == 0 or not written.has(address - 1) { groups.push([]) }
+    groups[groups.size - 1].push(address)
+  }
+
+  groups
+}
+
+pub fn exported(written: Map<Int, u8>) -> Text {
+  var text = "", upper = -1
+  for row in grouped(written, 16) {
+    if row[0] >> 16 != upper {
+      upper = row[0] >> 16
+      text.add(hex_line(4, 0, u16(upper).be_bytes()))
+    }
+
+    text.add(
+      hex_line(
+        0,
+        row[0] & 0xffff,
+        row.map(address => written.get(address) else panic("it's a key")),
+      )
+    )
+  }
+
+  text + ":00000001FF\n"
 }
