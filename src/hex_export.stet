@@ -1,6 +1,7 @@
 // Writes a board's segments as an Intel HEX file, for a flash programmer.
-import ./hex_record { Kind, Record }
-import ./segment { Segment, runs_of }
+import ./hex_file { Base, are_good, base_after, describe, give, have_end }
+import ./hex_record { Record, record_on }
+import ./segment { Segment, put, runs_of }
 import ./span { Address }
 import ./target { Target }
 
@@ -11,35 +12,111 @@ const offset_count = 1 << 16
 // `upper` is the upper 16 address bits, from the latest type 04 record.
 data Draft { file: List<u8> = [], upper: u16? = none }
 
+spec fn Draft.is_sound(self) -> Bool {
+  lines = @file.line_list()
+  has_whole_lines(@file)
+    and are_good(lines)
+    and not have_end(lines)
+    and if @upper is some(upper) { base_after(lines) == Base { address: upper * 65_536 } }
+}
+
+spec fn Draft.gives(self, address: Int, byte: u8) -> Bool { give(@file.line_list(), address, byte) }
+
+spec fn has_whole_lines(file: [u8]) -> Bool { file.size == 0 or file[file.size - 1] == '\n' }
+
 pub fn encode(target: Target) -> List<u8> {
+  claim describe(result.line_list(), target.segments)
+
+  // Whatever the rules say, every byte is in a sector of the plan, which has no calibration.
+  claim every address: Int {
+    every byte: u8 {
+      if give(result.line_list(), address, byte) {
+        target.erase_plan().any(sector => sector.has(address))
+          and not target.board.protected.any(area => area.span.has(address))
+      }
+    }
+  }
+
+  runs = runs_of(target.segments)
   var draft = Draft {}
-  for run in runs_of(target.segments) { draft.add_run(run) }
+  for i, run in runs {
+    invariant draft.is_sound()
+    invariant every address: Int {
+      every byte: u8 { draft.gives(address, byte) == put(runs[..i], address, byte) }
+    }
+
+    draft.add_run(run)
+  }
+
   add_record(Record { kind: :end, offset: 0, bytes: [] }, edit draft.file)
   draft.file
 }
 
 fn Draft.add_run(edit self, run: Segment) {
-  var address = run.address
-  while address < run.end() {
-    end = min(address - address % row_size + row_size, run.end())
-    @add_data(address, run.payload.bytes[address - run.address..end - run.address])
-    address = end
+  proved require @is_sound()
+  claim @is_sound()
+  claim every address: Int {
+    every byte: u8 {
+      @gives(address, byte) == ((old self).gives(address, byte) or run.puts(address, byte))
+    }
+  }
+
+  var start = run.address
+  while start < run.end() {
+    invariant @is_sound() and run.address <= start <= run.end()
+    invariant every address: Int {
+      every byte: u8 {
+        @gives(address, byte)
+          == ((old self).gives(address, byte) or (address < start and run.puts(address, byte)))
+      }
+    }
+
+    end = min(start - start % row_size + row_size, run.end())
+    @add_data(start, run.payload.bytes[start - run.address..end - run.address])
+    start = end
   }
 }
 
-fn Draft.add_data(edit self, address: Address, bytes: [u8]) {
-  require 0 < bytes.size <= row_size - address % row_size
+fn Draft.add_data(edit self, start: Address, bytes: [u8]) {
+  require 0 < bytes.size <= row_size - start % row_size
+  proved require @is_sound()
+  claim @is_sound()
+  claim every address: Int {
+    every byte: u8 {
+      @gives(address, byte)
+        == ((old self).gives(address, byte) or bytes.get(address - start) == byte)
+    }
+  }
 
-  upper = u16(address / offset_count)
+  upper = u16(start / offset_count)
   if @upper != upper {
     add_record(Record { kind: :linear_base, offset: 0, bytes: upper.be_bytes() }, edit @file)
     @upper = upper
   }
 
-  add_record(Record { kind: :data, offset: u16(address % offset_count), bytes }, edit @file)
+  add_record(Record { kind: :data, offset: u16(start % offset_count), bytes }, edit @file)
 }
 
 fn add_record(record: Record, edit file: List<u8>) {
-  file.extend(record.line())
+  proved require has_whole_lines(file)
+  claim has_whole_lines(file)
+  claim file.line_list() == (old file).line_list() + [record.line()]
+
+  line = record.line()
+  proof adds_a_line(file, line)
+  file.extend(line)
   file.push('\n')
+}
+
+proof fn adds_a_line(file: [u8], line: [u8]) {
+  require has_whole_lines(file), not line.has('\n'), not line.has('\r')
+  claim (file + line + ['\n']).line_list() == file.line_list() + [line]
+  decreases file.size
+
+  if file.size > 0 {
+    end = file.find_or_end('\n')
+    prove (file + line + ['\n']).find_or_end('\n') == end
+    prove (file + line + ['\n'])[end + 1..] == file[end + 1..] + line + ['\n']
+    adds_a_line(file[end + 1..], line)
+  }
 }

@@ -1,6 +1,6 @@
 // Reads an Intel HEX file, as a linker writes it.
-import ./hex_record { BadRecord, Record }
-import ./segment { Payload, Segment, find_conflict, runs_of }
+import ./hex_record { BadRecord, Record, record_on }
+import ./segment { Payload, Segment, are_runs, find_conflict, put, runs_of }
 import ./span { Address, address_count, address_text }
 
 pub type Mistake = bad_line(line_number: Int, LineProblem) | no_end | no_data | conflict(Address)
@@ -30,22 +30,121 @@ fn LineProblem.message(self) -> Str {
 const offset_count = 1 << 16
 
 // What a data record's offset is added to. `is_segmented` says that a type 02 record set it.
-data Base { address: Address = 0, is_segmented: Bool = false }
+pub data Base { address: Address = 0, is_segmented: Bool = false } where address <= 0xffff_0000
+
+// ## What a file says
+
+pub spec fn base_after(lines: [[u8]]) -> Base {
+  last = lines.last() else return Base {}
+  match record_on(last) {
+    some(Record { kind: :segment_base, bytes, .. }) => Base {
+      address: (bytes[0] * 256 + bytes[1]) * 16,
+      is_segmented: true,
+    }
+    some(Record { kind: :linear_base, bytes, .. }) => Base {
+      address: (bytes[0] * 256 + bytes[1]) * 65_536,
+    }
+    else => base_after(lines[..lines.size - 1])
+  }
+}
+
+// Says whether a data record puts this byte at this address.
+pub spec fn give(lines: [[u8]], address: Int, byte: u8) -> Bool {
+  last = lines.last() else return false
+  above = lines[..lines.size - 1]
+  give(above, address, byte)
+    or (record_on(last) is some(Record { kind: :data, offset, bytes })
+      and bytes.get(address - base_after(above).address - offset) == byte)
+}
+
+pub spec fn have_end(lines: [[u8]]) -> Bool {
+  last = lines.last() else return false
+  have_end(lines[..lines.size - 1]) or record_on(last) is some(Record { kind: :end, .. })
+}
+
+pub spec fn are_good(lines: [[u8]]) -> Bool {
+  last = lines.last() else return true
+  above = lines[..lines.size - 1]
+  are_good(above)
+    and (last == []
+      or (not have_end(above)
+        and record_on(last) is some(record)
+        and fits(record, base_after(above))))
+}
+
+pub spec fn fits(record: Record, base: Base) -> Bool {
+  if record.kind is :data {
+    base.address + record.offset + record.bytes.size <= 0x1_0000_0000
+      and (not base.is_segmented or record.offset + record.bytes.size <= 0x1_0000)
+  }
+}
+
+// The lines are a whole file, with just the segments' bytes, at the same addresses.
+pub spec fn describe(lines: [[u8]], segments: [Segment]) -> Bool {
+  are_good(lines) and have_end(lines) and every address: Int {
+    every byte: u8 { give(lines, address, byte) == put(segments, address, byte) }
+  }
+}
+
+// ## Reading it
 
 // Returns a segment for each unbroken run of addresses, in order.
 pub fn parse(file: [u8]) -> List<Segment> {
+  spec lines = file.line_list()
+  claim if succeeds {
+    describe(lines, result) and are_runs(result) and result.size > 0
+  }
+
+  // Nothing is refused without a reason, and a bad line is the first one.
+  claim if fails mistake { is_mistake_in(lines, mistake) }
+
   var segments = read_lines(file.lines())
   if segments.is_empty() { fail Mistake.no_data }
 
   segments.sort_by_int(segment => segment.address)
-  if find_conflict(segments) is some(address) { fail Mistake.conflict(address) }
+  if find_conflict(segments) is some(address) {
+    prove every segment in segments {
+      if segment.writes(address) {
+        give(lines, address, segment.payload.bytes[address - segment.address])
+      }
+    }
+
+    fail Mistake.conflict(address)
+  }
+
+  prove put(segments, segments[0].address, segments[0].payload.bytes[0])
   runs_of(segments)
+}
+
+spec fn is_mistake_in(lines: [[u8]], mistake: Mistake) -> Bool {
+  match mistake {
+    :bad_line(number, _) =>
+      1 <= number <= lines.size and are_good(lines[..number - 1]) and not are_good(lines[..number])
+    :no_end => are_good(lines) and not have_end(lines)
+    :no_data => describe(lines, [])
+    :conflict(address) => any byte: u8 {
+      any other: u8 {
+        byte != other and give(lines, address, byte) and give(lines, address, other)
+      }
+    }
+  }
 }
 
 // Returns a segment for each data record that has any bytes.
 fn read_lines(lines: [[u8]]) -> List<Segment> {
+  claim if succeeds { describe(lines, result) }
+  claim if fails mistake { is_mistake_in(lines, mistake) }
+
   var segments = List<Segment>(), base = Base {}, has_ended = false
   for index, line in lines {
+    invariant are_good(lines[..index])
+    invariant base == base_after(lines[..index]) and has_ended == have_end(lines[..index])
+    invariant every address: Int {
+      every byte: u8 {
+        give(lines[..index], address, byte) == put(segments, address, byte)
+      }
+    }
+
     if line.is_empty() { continue }
 
     line_number = index + 1

@@ -27,8 +27,29 @@ pub table BadRecord | message: Str {
 
 const header_size = 4
 
+// Returns none unless the line is a record, with the right length and checksum.
+pub spec fn record_on(line: [u8]) -> Record? {
+  if line.size == 0 or line[0] != ':' { return none }
+  fields = try codec.hex_decoded(line[1..])
+  if fields.size < 5 or fields.size != fields[0] + 5 or fields.sum() % 256 != 0 { return none }
+  kind: Kind = match (fields[3], fields[0]) {
+    (0, _) => :data
+    (1, 0) => :end
+    (2, 2) => :segment_base
+    (3, 4) => :segment_start
+    (4, 2) => :linear_base
+    (5, 4) => :linear_start
+    else => return none
+  }
+
+  Record { kind, offset: u16(fields[1] * 256 + fields[2]), bytes: fields[4..fields.size - 1] }
+}
+
 // The line comes without its line ending.
 pub fn parse(line: [u8]) -> Record {
+  claim succeeds == (record_on(line) is not none)
+  claim if succeeds { record_on(line) == result }
+
   digits = line.strip_prefix(":") else fail BadRecord.not_a_record
   fields = codec.from_hex(digits) else fail BadRecord.not_a_record
   if fields.is_empty() or fields.size != header_size + Int(fields[0]) + 1 {
@@ -46,17 +67,39 @@ pub fn parse(line: [u8]) -> Record {
 
 // Returns the record's line in capitals, without a line ending.
 pub fn Record.line(self) -> List<u8> {
+  claim record_on(result) == self
+  claim not result.has('\n') and not result.has('\r')
+
   var fields: List<u8> = [u8(@bytes.size)]
   fields.put_be16(@offset)
   fields.push(@kind.code)
   fields.extend(@bytes)
   fields.push(checksum(fields))
-  concat([":", codec.hex(fields).bytes.upper_ascii()])
+  digits = codec.hex(fields).bytes.upper_ascii()
+  proof case_is_ignored(codec.hex_of(fields).bytes, digits)
+  prove codec.hex_decoded(digits) == fields
+  prove fields.sum() % 256 == 0
+  prove fields[4..fields.size - 1] == @bytes
+  line = concat([":", digits])
+  prove line[1..] == digits
+  line
+}
+
+proof fn case_is_ignored(digits: [u8], capitals: [u8]) {
+  require codec.is_hex(digits), capitals == digits.map(digit => digit.upper_ascii())
+  claim codec.hex_decoded(capitals) == codec.hex_decoded(digits)
 }
 
 // Returns the byte that brings the sum to a multiple of 256.
 fn checksum(fields: [u8]) -> u8 {
+  claim (fields.sum() + result) % 256 == 0
+
   var rest: u8 = 0
-  for byte in fields { rest = rest -% byte }
+  for i, byte in fields {
+    invariant (fields[..i].sum() + rest) % 256 == 0
+
+    rest = rest -% byte
+  }
+
   rest
 }

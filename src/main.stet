@@ -10,7 +10,7 @@ import ./hex_file
 import ./image
 import ./numbers
 import ./report
-import ./segment { Payload, Segment }
+import ./segment { Payload, Segment, are_runs }
 import ./span { address_count, address_text }
 import ./tables { Pool }
 import ./target { Refusal, Target, spare }
@@ -259,6 +259,12 @@ fn export(file: cli.File, board: Str, options: Export) {
   claim before io.read_text(input, _) { is_apart(input, options.out.path()) }
   claim before io.read(input, _) { is_apart(input, options.out.path()) }
 
+  // What's saved is a whole HEX file, with just the bytes of this board's segments.
+  claim before save(_, text) {
+    last read_target(file, board) returned target
+      and hex_file.describe(text.line_list(), target.segments)
+  }
+
   // With --boards, the update has passed the check against that file.
   claim before save(_, _) {
     last read_target(file, board) returned target and passes(target, options.boards)
@@ -372,11 +378,20 @@ spec fn is_piece_from(piece: Input, file: cli.File, address_word: Str, board_nam
     }
 }
 
+spec fn is_hex_from(input: Input, file: cli.File, board_names: Str) -> Bool {
+  are_runs(input.segments)
+    and input.boards.map(name => name.bytes) == board_names.parts(',')
+    and any io.read(path, _) returned text {
+      path == file.path() and hex_file.describe(text.line_list(), input.segments)
+    }
+}
+
 // The pieces come first, since segments at one address keep this order.
 fn read_inputs(pieces: Pieces, hex_files: HexFiles) -> List<Input> {
   claim if succeeds {
     result.size == pieces.size + hex_files.size
       and every i, piece in pieces { is_piece_from(result[i], piece.0, piece.1, piece.2) }
+      and every i, hex in hex_files { is_hex_from(result[pieces.size + i], hex.0, hex.1) }
   }
 
   var pool = Pool()
@@ -405,6 +420,8 @@ fn read_piece(file: cli.File, address_word: Str, board_names: Str, edit pool: Po
 }
 
 fn read_hex(file: cli.File, board_names: Str, edit pool: Pool) -> Input {
+  claim if succeeds { is_hex_from(result, file, board_names) }
+
   name = file.text()
   text = io.read(file.path()) catch e { fail bad_input(e.unquoted()) }
   runs = hex_file.parse(text) catch mistake { fail bad_input("{name}: {mistake}") }

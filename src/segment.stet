@@ -102,12 +102,42 @@ fn first_difference(a: Segment, b: Segment) -> Address? {
 
 // ## Runs
 
+pub spec fn Segment.puts(self, address: Int, byte: u8) -> Bool {
+  @writes(address) and @payload.bytes[address - @address] == byte
+}
+
+pub spec fn put(segments: [Segment], address: Int, byte: u8) -> Bool {
+  any segment in segments { segment.puts(address, byte) }
+}
+
+// They're in order, with a gap after each.
+pub spec fn are_runs(segments: [Segment]) -> Bool {
+  every j in 0..segments.size {
+    every i in 0..j { segments[i].end() < segments[j].address }
+  }
+}
+
 // Returns the same bytes, with one segment for each unbroken run of addresses.
 pub fn runs_of(segments: [Segment]) -> List<Segment> {
   proved require are_in_order(segments), all_agree(segments)
+  claim are_runs(result)
+  claim every address: Int {
+    every byte: u8 { put(result, address, byte) == put(segments, address, byte) }
+  }
 
   var runs = List<Segment>(), done = 0
   while done < segments.size {
+    invariant 0 <= done <= segments.size and are_runs(runs)
+    invariant if done < segments.size {
+      every run in runs { run.end() < segments[done].address }
+    }
+
+    invariant every address: Int {
+      every byte: u8 {
+        put(runs, address, byte) == put(segments[..done], address, byte)
+      }
+    }
+
     (run, count) = first_run(segments[done..])
     runs.push(run)
     done += count
@@ -119,15 +149,28 @@ pub fn runs_of(segments: [Segment]) -> List<Segment> {
 // Joins the segments as far as the first gap, and says how many those were.
 fn first_run(segments: [Segment]) -> (Segment, Int) {
   proved require segments.size > 0, are_in_order(segments), all_agree(segments)
+  claim 0 < result.1 <= segments.size and result.0.address == segments[0].address
+  claim if segments.get(result.1) is some(next) { result.0.end() < next.address }
+  claim every address: Int {
+    every byte: u8 {
+      result.0.puts(address, byte) == put(segments[..result.1], address, byte)
+    }
+  }
 
-  address = segments[0].address
+  start = segments[0].address
   var bytes = List<u8>(), count = 0
-  while count < segments.size and segments[count].address <= address + bytes.size {
+  while count < segments.size and segments[count].address <= start + bytes.size {
+    invariant 0 <= count <= segments.size and (count == 0) == (bytes.size == 0)
+    invariant every segment in segments[..count] { segment.end() <= start + bytes.size }
+    invariant every address in start..start + bytes.size {
+      put(segments[..count], address, bytes[address - start])
+    }
+
     next = segments[count]
-    overlap = address + bytes.size - next.address
+    overlap = start + bytes.size - next.address
     if overlap < next.payload.size() { bytes.extend(next.payload.bytes[overlap..]) }
     count += 1
   }
 
-  (Segment { address, payload: Payload.of(bytes) }, count)
+  (Segment { address: start, payload: Payload.of(bytes) }, count)
 }
