@@ -86,6 +86,16 @@ pub spec fn describe(lines: [[u8]], segments: [Segment]) -> Bool {
   }
 }
 
+// A good file that has lost a record from its end has no end record left, and so is refused.
+pub proof fn lost_lines_show(lines: [[u8]], kept: Int) {
+  require are_good(lines), 0 <= kept <= lines.size
+  claim if have_end(lines[..kept]) {
+    have_end(lines) and every line in lines[kept..] { line == [] }
+  }
+
+  if kept < lines.size { lost_lines_show(lines[..lines.size - 1], kept) }
+}
+
 // ## Reading it
 
 // Returns a segment for each unbroken run of addresses, in order.

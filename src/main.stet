@@ -139,6 +139,11 @@ fn build(boards_file: cli.File, options: Build) {
     last assemble returned built and bytes == update_file.encode(built)
   }
 
+  // A HEX file isn't flashed as its text.
+  claim before read_inputs(pieces, _) {
+    every piece in pieces { not has_hex_name(piece.0.text()) }
+  }
+
   if options.pieces.is_empty() and options.hex_files.is_empty() {
     fail bad_input("--piece or --hex is needed (see --help)")
   }
