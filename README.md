@@ -1,6 +1,6 @@
 # fwimage
 
-Assembles pieces of firmware into one update file for several board revisions. For any of those boards, it prints which flash sectors have to be erased, and writes the memory contents that the update would leave. It refuses an update that would erase a protected byte, has pieces that disagree, or writes outside a board's flash.
+Assembles pieces of firmware into one update file for several board revisions. For any of those boards, it prints which flash sectors have to be erased, and writes the memory contents that the update would leave, or the board's bytes as Intel HEX. It refuses an update that would erase a protected byte, has pieces that disagree, or writes outside a board's flash.
 
 Build it with `stet build -o fwimage`.
 
@@ -44,15 +44,39 @@ The last of those prints:
 
 The image that `apply` writes has all of the board's sectors in order of address, with no gaps, and `show` gives the offset of each run of them. It starts from an image of the same layout that you pass as `--before IMAGE`, or with `--blank` from blank flash (0xFF). You can't give both. A board with a protected area, in the update or in the `--boards` file below, needs one of them, and any other board starts blank by default. An image from `--blank` has no calibration, so don't write it to a real board whole.
 
-An update is checked against the memory map that it was built with. To check an old one against today's board file as well, give `plan` or `apply` `--boards FILE`:
+An update is checked against the memory map that it was built with. To check an old one against today's board file as well, give `plan`, `apply` or `export` `--boards FILE`:
 
     ./fwimage plan update.fwu rev-a --boards example/boards.txt
 
-The update is refused if that board's sectors differ in FILE, however its lines are split or ordered, or if it would erase a sector with a byte that FILE protects on that board. Otherwise the plan or the image is the same as without the option, and the `keep` lines are still the update's.
+The update is refused if that board's sectors differ in FILE, however its lines are split or ordered, or if it would erase a sector with a byte that FILE protects on that board. Otherwise the output is the same as without the option, and the `keep` lines are still the update's.
 
 The exit code is 1 for an update that's refused or damaged, 2 for a mistake in the arguments or the input files, and 3 if the output couldn't be written. After a 3, the output is the old file, or the whole new one if only the disk's last sync failed. A command that's killed while it saves may leave a hidden file beside the output, which the next save removes.
 
-Files are held in memory, so allow about twice the size of the update, plus the image. `plan` also needs about 60 bytes for each sector that it lists. `--boards` needs the size of its file, and about 100 bytes for each `sectors` or `protect` line.
+Files are held in memory, so allow about twice the size of the update, plus the image. `plan` also needs about 60 bytes for each sector that it lists. `--boards` needs the size of its file, and about 100 bytes for each `sectors` or `protect` line. `--hex` needs the size of its file, and about 100 bytes for each line. `export` needs the size of its output, and about 100 bytes for each segment.
+
+## Intel HEX
+`export` writes one board's segments as Intel HEX, for a flash programmer. `build` reads Intel HEX, such as a linker's, with `--hex FILE BOARDS`, which you can repeat and mix with `--piece`:
+
+    ./fwimage export update.fwu rev-a --out rev-a.hex
+
+    ./fwimage build example/boards.txt --out next.fwu \
+      --hex rev-a.hex rev-a \
+      --piece font.bin 0x08040000 rev-a
+
+Each unbroken run of addresses in a HEX file is one piece, so its gaps aren't written and cause no erasing. Segments at one address have the `--piece` ones first and then the `--hex` ones, each in the order given. A `--piece` whose name ends in `.hex` or `.ihex`, in any case, is a mistake.
+
+Each line is one record, in either letter case, and ends in LF or CR LF, which the last may lack. Empty lines are skipped. Records may come in any order, and may repeat an address with the same byte.
+
+| Type | Bytes | Meaning |
+|-|-|-|
+| 00 | 0 to 255 | Data, which goes at the base plus the record's offset. The base starts at 0. |
+| 01 | 0 | The end. Only empty lines may follow. |
+| 02, 04 | 2 | The base becomes this value times 16, or times 65,536. |
+| 03, 05 | 4 | A start address, which is ignored. |
+
+Data runs on past offset 0xFFFF, except under a type 02 base, where tools disagree. That's a mistake, and so is any other line, a wrong length or checksum, or a byte past 0xFFFFFFFF. The message gives the first such line. It's also a mistake if a file has no end record or no data, or if two records disagree about a byte.
+
+An exported file has each written byte once, even if it's 0xFF, and no others, so `export` needs no `--before` or `--blank`. Its data records are in order of address, and each is as long as it can be without crossing a multiple of 16. A type 04 record comes before the first, and whenever the upper 16 address bits change. A board with nothing to write gets just the end record. The file is in capitals, and its lines end in LF.
 
 ## The update file
 Numbers are big-endian. An `address` or a `crc` has 4 bytes, and a `number` has 8. A `list` is a number and then that many items. Names and data are lists of bytes. The CRC-32 is zlib's. It shows damage, and is no signature.
@@ -69,24 +93,30 @@ A board's regions and segments are in order of address. To install an update, er
 ## What's proved
 - If a board file is accepted, each board has exactly the sectors and the protected areas of the lines under its `board` line, so no `protect` line is lost. No text after a lone carriage return is skipped as a comment.
 - No update, whether it's built or read from a file, erases a sector with a protected byte, gives a board two different bytes for one address, or writes outside its flash. Once the pieces have been read, they're only refused for one of those reasons, or for naming an unknown board.
-- Each board gets exactly the pieces that name it, at their addresses. What `build` saves is that update, for the board file and every `--piece` that it was given.
+- Each board gets exactly the pieces that name it, at their addresses. What `build` saves is that update, for the board file and every `--piece` and `--hex` that it was given.
+- A HEX file's pieces have exactly the bytes that its records give, at their addresses, with one piece for each unbroken run. Its text is refused if it has a bad line, no end record, no data or records that disagree, and for no other reason. A file that has lost whole records from its end is refused.
+- What `export` saves is a whole, well-formed HEX file, with exactly the bytes that the update writes on the board that was asked for. Each of them is in a sector of the erase plan, and none is protected.
 - The erase plan has every sector that's written to, once and in order, and no other. `plan` prints a line for each of them, and then for each segment and each protected area.
 - The image has each segment's bytes, 0xFF in the rest of the erased sectors, and the old bytes everywhere else, including every protected one. What `apply` saves is that image, for the board that was asked for, on `--before` or on blank flash.
-- With `--boards`, a plan is printed or an image is saved only if that file's board has exactly the update's sectors, and no erased sector has a byte that the file protects on it. Once that board has been read, the check refuses for no other reason. The plan and the image are still the update's own.
+- With `--boards`, a plan is printed, or an image or a HEX file is saved, only if that file's board has exactly the update's sectors, and no erased sector has a byte that the file protects on it. Once that board has been read, the check refuses for no other reason. The plan, the image and the HEX file are still the update's own.
 - An image starts from blank flash only with `--blank`, or if the board has no protected area in the update or in the `--boards` file.
 - The bytes of an update read back as the same update, and hold no payload twice. They're refused with any one byte changed, cut short anywhere, or with bytes added at the end.
 - A file is only accepted if it's, byte for byte, the encoding of the tables that were read from it, so a malformed one is refused even with a good checksum.
-- A command that's refused, or has a mistake in its input, prints no plan and writes no file. `show` and `plan` never write one. `build` and `apply` write only `--out`, and only once the system has said that it's none of the files that they read.
+- A command that's refused, or has a mistake in its input, prints no plan and writes no file. `show` and `plan` never write one. `build`, `apply` and `export` write only `--out`, and only once the system has said that it's none of the files that they read.
 
 The proofs stop here:
 - Without `--boards`, an update that's read from a file is judged only by the memory map in that file. With it, only the board that you ask for is compared.
 - A `--before` image is taken as it is, whether or not it holds real calibration.
+- They can't cover a flash programmer that's set to erase the whole chip, and not just the sectors that it writes.
 - They're about commands that finish, and not one that runs out of memory. An overflow or a bad index is either ruled out or checked at run time.
 - They don't cover another program that changes the files or their names while a command runs.
 
 These are only tested:
 - Turning a word into a number, which names are allowed, and splitting the command line into its options.
 - That a valid board file or command is accepted, and that `--before` with `--blank` isn't.
+- Which `--piece` names are taken for HEX files, and the order of segments at one address.
+- That a HEX file which is cut short in the middle of a line is refused.
+- How an exported file is laid out: its records' order and lengths, that no byte is repeated, its type 04 records, capitals and line endings.
 - That a comment can't hide a line after the other line breaks, such as a form feed or U+2028.
 - What each line of a plan says, its totals, and all that `show` and the error messages print.
 - Which exit code a command ends with.
@@ -94,4 +124,4 @@ These are only tested:
 - That the encoding is the layout above.
 - That the bytes to be saved reach the disk, whole or not at all.
 
-The tests include a byte-by-byte model of the rules, run against the whole command on boards with up to three protected areas, and a separate reader of the update file in test/large.py.
+The tests include a byte-by-byte model of the rules, run against the whole command on boards with up to three protected areas, a model of reading and writing Intel HEX, and a separate reader of the update file in test/large.py.
