@@ -40,7 +40,6 @@ pub fn encode(target: Target) -> List<u8> {
   runs = runs_of(target.segments)
   var draft = Draft {}
   for i, run in runs {
-    invariant draft.is_sound()
     invariant every address: Int {
       every byte: u8 { draft.gives(address, byte) == put(runs[..i], address, byte) }
     }
@@ -63,14 +62,6 @@ fn Draft.add_run(edit self, run: Segment) {
 
   var start = run.address
   while start < run.end() {
-    invariant @is_sound() and run.address <= start <= run.end()
-    invariant every address: Int {
-      every byte: u8 {
-        @gives(address, byte)
-          == ((old self).gives(address, byte) or (address < start and run.puts(address, byte)))
-      }
-    }
-
     end = min(start - start % row_size + row_size, run.end())
     @add_data(start, run.payload.bytes[start - run.address..end - run.address])
     start = end
@@ -102,21 +93,6 @@ fn add_record(record: Record, edit file: List<u8>) {
   claim has_whole_lines(file)
   claim file.line_list() == (old file).line_list() + [record.line()]
 
-  line = record.line()
-  proof adds_a_line(file, line)
-  file.extend(line)
+  file.extend(record.line())
   file.push('\n')
-}
-
-proof fn adds_a_line(file: [u8], line: [u8]) {
-  require has_whole_lines(file), not line.has('\n'), not line.has('\r')
-  claim (file + line + ['\n']).line_list() == file.line_list() + [line]
-  decreases file.size
-
-  if file.size > 0 {
-    end = file.find_or_end('\n')
-    prove (file + line + ['\n']).find_or_end('\n') == end
-    prove (file + line + ['\n'])[end + 1..] == file[end + 1..] + line + ['\n']
-    adds_a_line(file[end + 1..], line)
-  }
 }

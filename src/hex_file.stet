@@ -149,6 +149,8 @@ fn read_lines(lines: [[u8]]) -> List<Segment> {
   for index, line in lines {
     invariant are_good(lines[..index])
     invariant base == base_after(lines[..index]) and has_ended == have_end(lines[..index])
+
+    // This is why the segments end up with just the file's bytes.
     invariant every address: Int {
       every byte: u8 {
         give(lines[..index], address, byte) == put(segments, address, byte)

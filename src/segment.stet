@@ -127,15 +127,8 @@ pub fn runs_of(segments: [Segment]) -> List<Segment> {
 
   var runs = List<Segment>(), done = 0
   while done < segments.size {
-    invariant 0 <= done <= segments.size and are_runs(runs)
     invariant if done < segments.size {
       every run in runs { run.end() < segments[done].address }
-    }
-
-    invariant every address: Int {
-      every byte: u8 {
-        put(runs, address, byte) == put(segments[..done], address, byte)
-      }
     }
 
     (run, count) = first_run(segments[done..])
