@@ -1,13 +1,12 @@
 // Writes a board's segments as an Intel HEX file, for a flash programmer.
 import ./hex_file { Base, are_good, base_after, describe, give, have_end }
-import ./hex_record { Record, record_on }
+import ./hex_record { Record, offset_count, record_on }
 import ./segment { Segment, put, runs_of }
 import ./span { Address }
 import ./target { Target }
 
 // No data record crosses a multiple of this, and so none runs past offset 0xffff.
 const row_size = 16
-const offset_count = 1 << 16
 
 // `upper` is the upper 16 address bits, from the latest type 04 record.
 data Draft { file: List<u8> = [], upper: u16? = none }

@@ -1,5 +1,7 @@
 // Reads an Intel HEX file, as a linker writes it.
-import ./hex_record { BadRecord, Record, record_on }
+must only panic explicitly
+
+import ./hex_record { BadRecord, Record, offset_count, record_on }
 import ./segment { Payload, Segment, are_runs, find_conflict, put, runs_of }
 import ./span { Address, address_count, address_text }
 
@@ -26,8 +28,6 @@ fn LineProblem.message(self) -> Str {
     :after_end => "this comes after the end record, so two files may have been joined"
   }
 }
-
-const offset_count = 1 << 16
 
 // What a data record's offset is added to. `is_segmented` says that a type 02 record set it.
 pub data Base { address: Address = 0, is_segmented: Bool = false } where address <= 0xffff_0000

@@ -25,6 +25,7 @@ pub table BadRecord | message: Str {
   unknown_type      | "expected a record type from 00 to 05"
 }
 
+pub const offset_count = 1 << 16
 const header_size = 4
 
 // Returns none unless the line is a record, with the right length and checksum.
