@@ -1,7 +1,7 @@
 # Notes
 
 ## Open questions about the spec
-None.
+- What should `--pad` do when a unit reaches past the sectors that the update erases? That can happen if a sector is smaller than the unit, or isn't aligned to it. The ticket asks for the whole unit, but the programmer would then erase a sector that isn't in the plan, which may hold calibration, or write outside the flash. Rules 8 and 11 forbid that, so for now the export is refused. Cutting the padding short would be safe too, but would quietly give a unit that isn't whole.
 
 ## Rules that must always hold
 1. An update never erases a sector that holds a protected byte, so my factory calibration survives.
@@ -14,7 +14,9 @@ None.
 8. With `--boards`, I never get a plan, an image or an exported file that erases a sector with a byte which that file protects on my board.
 9. I never get an image that starts from blank flash for a board with a protected area, in the update or in the `--boards` file, unless I said `--blank`.
 10. My boards get exactly the bytes that my HEX file gives, at its addresses, and a malformed or cut-short file is refused.
-11. An exported file has exactly the bytes that the update writes on that board, so programming it erases only the plan's sectors, and never my calibration.
+11. An exported file has exactly the bytes that the update writes on that board, and with `--pad` the 0xFF that completes their units. All of it is in the plan's sectors, so programming it erases only those, and never my calibration.
+12. Padding is only ever 0xFF, and never changes, moves or drops a byte that my update writes.
+13. Without `--pad`, or with `--pad 1`, I get the same file, with no padding.
 
 ## Other rules
 - The rest of an erased sector becomes 0xFF: a byte that shares a sector with a piece, and that no piece writes, isn't kept.
@@ -26,8 +28,9 @@ None.
 - Protected areas may overlap, or share a name.
 - Names are ASCII letters, digits, `-`, `_` and `.`, and case matters. Two boards can't share a name.
 - A decimal with a leading zero is refused, since it's probably hex that has lost its `0x`. Underscores in a number are ignored.
-- `--out`, `--before` or `--boards` given twice is refused. `--blank` twice is the same as once.
-- `plan`, `apply` and `export` report only the first problem, in this order: the arguments (such as `--before` with `--blank`, or an `--out` that's an input), the update and its own map, a mistake or a missing board in the `--boards` file, sectors that differ, an area of that file's that would be erased, and last, for `apply`, a wrong `--before` image or the lack of both `--before` and `--blank`.
+- `--out`, `--before`, `--boards` or `--pad` given twice is refused. `--blank` twice is the same as once.
+- `plan`, `apply` and `export` report only the first problem, in this order: the arguments (such as `--before` with `--blank`, a bad `--pad`, or an `--out` that's an input), the update and its own map, a mistake or a missing board in the `--boards` file, sectors that differ, an area of that file's that would be erased, and last, for `apply`, a wrong `--before` image or the lack of both `--before` and `--blank`, and for `export`, padding outside the plan's sectors.
+- Padding outside the plan's sectors is refused with exit 1, even if nothing there is protected, or it isn't flash. The message gives the lowest such address.
 - The message that asks for `--before` or `--blank` names the board's first protected area in the update, or else its first in the `--boards` file.
 - A `--before` image is taken as it is, even if its protected bytes are all 0xFF.
 - An empty piece is refused, and so is a build with neither `--piece` nor `--hex`.
