@@ -1,6 +1,7 @@
 // Writes a board's segments as an Intel HEX file, for a flash programmer.
 import ./hex_file { Base, are_good, base_after, describe, give, have_end }
 import ./hex_record { Record, offset_count, record_on }
+import ./padding { UnitSize }
 import ./segment { Segment, put, runs_of }
 import ./span { Address }
 import ./target { Target }
@@ -23,20 +24,20 @@ spec fn Draft.gives(self, address: Int, byte: u8) -> Bool { give(@file.line_list
 
 spec fn has_whole_lines(file: [u8]) -> Bool { file.size == 0 or file[file.size - 1] == '\n' }
 
-pub fn encode(target: Target) -> List<u8> {
-  claim describe(result.line_list(), target.segments)
+pub fn encode(target: Target, unit: UnitSize) -> List<u8> {
+  claim if unit == 1 { succeeds and describe(result.line_list(), target.segments) }
 
   // Whatever the rules say, every byte is in a sector of the plan, which has no calibration.
   claim every address: Int {
     every byte: u8 {
-      if give(result.line_list(), address, byte) {
+      if succeeds and give(result.line_list(), address, byte) {
         target.erase_plan().any(sector => sector.has(address))
           and not target.board.protected.any(area => area.span.has(address))
       }
     }
   }
 
-  runs = runs_of(target.segments)
+  runs = runs_of(padding.pad(target, unit))
   var draft = Draft {}
   for i, run in runs {
     invariant every address: Int {

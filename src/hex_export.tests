@@ -6,7 +6,7 @@ const end = ":00000001FF\n"
 
 fn text_of(segments: [Segment]) -> Text {
   board = Board.new("all", [region(0, 1 << 16, 1 << 16)], [])
-  encode(Target.new(board, segments)).utf8_lossy()
+  encode(Target.new(board, segments), 1).utf8_lossy()
 }
 
 fn data_at(offset: Int, text: Str) -> Text { hex_line(0, offset, text) }

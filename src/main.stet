@@ -9,6 +9,7 @@ import ./hex_export
 import ./hex_file
 import ./image
 import ./numbers
+import ./padding { UnitSize }
 import ./report
 import ./segment { Payload, Segment, are_runs }
 import ./span { address_count, address_text }
@@ -47,8 +48,12 @@ data Apply {
 
 data Export {
   boards: cli.File?,  // check the update against this board file too
+  pad: PadWord?,      // fill the rest of each written unit of SIZE bytes with 0xFF
   out: cli.File,      // where to write the HEX file
 }
+
+type PadWord = Text
+  where padding.parse_unit(it) is not none, "has to be a power of two from 1 to 4K"
 
 Command is cli.Cli
 
@@ -64,7 +69,9 @@ Apply is cli.Cli {
   boards as "--boards FILE", before as "-b --before IMAGE", out as "-o --out IMAGE"
 }
 
-Export is cli.Cli { boards as "--boards FILE", out as "-o --out FILE" }
+Export is cli.Cli {
+  boards as "--boards FILE", pad as "--pad SIZE", out as "-o --out FILE"
+}
 
 table Outcome | exit_code: u8 {
   refused     | 1
@@ -281,7 +288,13 @@ fn export(file: cli.File, board: Str, options: Export) {
 
   target = read_target(file, board)
   if options.boards is some(boards_file) { _ = check_against(boards_file, target) }
-  save(out, hex_export.encode(target))
+  text = hex_export.encode(target, options.unit()) catch spill { fail refused("{spill}") }
+  save(out, text)
+}
+
+fn Export.unit(self) -> UnitSize {
+  word = @pad else return 1
+  padding.parse_unit(word) else panic("a PadWord is a unit's size")
 }
 
 fn assemble(boards: [Board], inputs: [Input]) -> Update {

@@ -1,11 +1,14 @@
 // Pads a board's segments to whole write units, for a flash programmer that wants them whole.
 import ./board { Region, first_gap }
+import ./numbers
 import ./segment { Payload, Segment }
 import ./span { Address, Span, address_text }
 import ./target { Target }
 
 // A unit is this many bytes, and starts at a multiple of it.
 pub type UnitSize = Int where 1 <= it <= 4096 and it.is_power_of_two()
+
+pub fn parse_unit(word: Str) -> UnitSize? { UnitSize.of(try numbers.parse_size(word)) }
 
 const padding_byte: u8 = 0xff
 
