@@ -589,19 +589,24 @@ table Start | options: Str {
   both      | "--before dump --blank"
 }
 
-test "--boards and --blank agree with the model" (
-  chip: Chip,
-  revision: Revision,
-  parts: Parts,
-  splits: (Bool, Bool),
-) with scenarios {
-  // The old update has as many of the pieces as it could be built with.
+// Returns as many of the pieces as an update could be built with.
+fn pieces_that_build(chip: Chip, parts: Parts) -> List<Placed> {
   var pieces = List<Placed>()
   for part in parts {
     pieces.push(part.place(chip, chip))
     if chip.effect(pieces) is none { _ = pieces.pop() }
   }
 
+  pieces
+}
+
+test "--boards and --blank agree with the model" (
+  chip: Chip,
+  revision: Revision,
+  parts: Parts,
+  splits: (Bool, Bool),
+) with scenarios {
+  pieces = pieces_that_build(chip, parts)
   effect = chip.effect(pieces) else panic("these pieces were accepted")
   today = chip.revised(revision)
   is_accepted = today.accepts(chip, pieces)
@@ -879,6 +884,10 @@ test "--hex and export agree with the model" (file: HexFile) with scenarios {
           == model.grouped(bytes, 1 << 32).map(run => (run[0], run.size))
         expect run_command("export u a -o out") == CommandResult {}
         expect read_file("out") == model.exported(bytes)
+        for unit in [2, 8, 32, 256] {
+          expect run_command("export u a --pad {unit} -o out") == CommandResult {}
+          expect read_file("out") == model.exported(model.padded(bytes, unit))
+        }
       }
     }
   })
@@ -1007,6 +1016,34 @@ test "padding outside the plan is refused, after the check against --boards" wit
     expect run_command("export old.fwu a --boards today.txt --pad 64 -o image")
       == run_command("plan old.fwu a --boards today.txt")
     expect run_command("export old.fwu a --pad 32 -o image") == CommandResult {}
+  })
+}
+
+test "--pad agrees with the model, on sectors of any size" (chip: Chip, parts: Parts)
+    with scenarios {
+  pieces = pieces_that_build(chip, parts)
+  effect = chip.effect(pieces) else panic("these pieces were accepted")
+
+  with_tool(() => {
+    write_file("boards", boards_text + "\n" + chip.board_text(:left))
+    var arguments = "build boards -o u -p app 0x100 rev-b"
+    for i, piece in pieces {
+      write_file("p{i}", piece.bytes)
+      arguments.add(" -p p{i} {piece.address} left")
+    }
+
+    expect run_command(arguments) == CommandResult {}
+    for unit in [1, 2, 4, 8, 16] {
+      whole = model.padded(effect.written, unit)
+      write_file("hex", "old")
+      answer = run_command("export u left --pad {unit} -o hex")
+      if effect.first_unerased(whole.keys()) is some(address) {
+        expect answer.exit_code == 1 and answer.stderr.contains("write 0x{address.hex(8)},")
+        expect read_file("hex") == "old"
+      } else {
+        expect answer == CommandResult {} and read_file("hex") == model.exported(whole)
+      }
+    }
   })
 }
 

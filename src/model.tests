@@ -223,3 +223,22 @@ pub fn exported(written: Map<Int, u8>) -> Text {
 
   text + ":00000001FF\n"
 }
+
+// ## Padding
+
+// Adds 0xFF at the unwritten addresses of each unit that's written to.
+pub fn padded(written: Map<Int, u8>, unit: Int) -> Map<Int, u8> {
+  var whole = Map<Int, u8>()
+  for number in Set.of(written.keys().map(address => address / unit)) {
+    for address in number * unit..(number + 1) * unit {
+      whole[address] = written.get(address) else 0xff
+    }
+  }
+
+  whole
+}
+
+// Returns the lowest of the addresses that isn't in an erased sector.
+pub fn Effect.first_unerased(self, addresses: [Int]) -> Int? {
+  addresses.filter(address => not @erased.any(sector => sector.has(address))).min()
+}

@@ -13,6 +13,11 @@ fn anywhere(segments: [Segment]) -> Target {
   Target.new(Board.new("all", [region(0, 1 << 16, 1 << 16)], []), segments)
 }
 
+test "a unit's size is a power of two from 1 to 4K" {
+  expect List.filled_by(10_000, size => "{size}").filter_map(word => parse_unit(word))
+    == [1, 2, 4, 8, 16, 32, 64, 128, 256, 512, 1024, 2048, 4096]
+}
+
 test "a unit that's partly written is filled, and one that isn't written is left out" {
   expect picture_of(anywhere([]), 4) == []
   expect picture_of(anywhere([segment_at(1, "a"), segment_at(11, "bc"), segment_at(20, "defg")]), 4)

@@ -47,6 +47,7 @@ for case in itertools.product(sectors, protected, pieces):
     run(case, "plan", "update.fwu", "a")
     run(case, "apply", "update.fwu", "a", "--blank", "--out", "image")
     run(case, "export", "update.fwu", "a", "--out", "out.hex")
+    run(case, "export", "update.fwu", "a", "--pad", str(SECTOR_SIZE), "--out", "out.hex")
 
     # Today's file has its sectors split as the update's are for plan, and the other way for apply.
     (other_split,) = (lines for name, lines in sectors.items() if name != case[0])

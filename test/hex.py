@@ -35,10 +35,10 @@ def hex_file(records):
     return b"".join(lines) + END
 
 
-def exported(file):
+def exported(file, *options):
     Path("in.hex").write_bytes(file)
     run("build", "boards.txt", "--hex", "in.hex", "a", "--out", "update.fwu")
-    run("export", "update.fwu", "a", "--boards", "boards.txt", "--out", "out.hex")
+    run("export", "update.fwu", "a", "--boards", "boards.txt", *options, "--out", "out.hex")
     return Path("out.hex").read_bytes()
 
 
@@ -64,3 +64,15 @@ assert exported(hex_file(shuffled(rows[::2] + cut(255, lambda at: start + at))))
 # A million runs, all over the address space.
 rows = cut(16, lambda at: 4096 + at * 255)
 assert exported(hex_file(shuffled(rows))) == hex_file(rows)
+
+# A million runs that share their units, with the first and the last three bytes of each row unwritten.
+rows = cut(16, lambda at: start + at)
+middles = hex_file((address + 3, row[3:13]) for address, row in rows)
+expected = hex_file((address, b"\xff" * 3 + row[3:13] + b"\xff" * 3) for address, row in rows)
+assert exported(middles, "--pad", "4K") == expected
+
+# One byte in each of many units, so that the file is nearly all padding.
+units = range(4096, 1 << 32, 1 << 20)
+page = b"\xff" * 100 + b"x" + b"\xff" * 3995
+expected = hex_file((unit + at, page[at : at + 16]) for unit in units for at in range(0, 4096, 16))
+assert exported(hex_file((unit + 100, b"x") for unit in units), "--pad", "4K") == expected
