@@ -1,7 +1,7 @@
 // Writes a board's segments as an Intel HEX file, for a flash programmer.
 import ./hex_file { Base, are_good, base_after, describe, give, have_end }
 import ./hex_record { Record, offset_count, record_on }
-import ./padding { UnitSize }
+import ./padding { UnitSize, are_units_erased, put_padded }
 import ./segment { Segment, put, runs_of }
 import ./span { Address }
 import ./target { Target }
@@ -24,8 +24,31 @@ spec fn Draft.gives(self, address: Int, byte: u8) -> Bool { give(@file.line_list
 
 spec fn has_whole_lines(file: [u8]) -> Bool { file.size == 0 or file[file.size - 1] == '\n' }
 
+// The lines are a whole file, with just the segments' bytes and the 0xFF that completes their
+// units.
+pub spec fn describe_padded(lines: [[u8]], segments: [Segment], unit: UnitSize) -> Bool {
+  are_good(lines) and have_end(lines) and every address: Int {
+    every byte: u8 {
+      give(lines, address, byte) == put_padded(segments, unit, address, byte)
+    }
+  }
+}
+
 pub fn encode(target: Target, unit: UnitSize) -> List<u8> {
+  claim succeeds == are_units_erased(target, unit)
+  claim if succeeds { describe_padded(result.line_list(), target.segments, unit) }
   claim if unit == 1 { succeeds and describe(result.line_list(), target.segments) }
+
+  // Whatever the rules say, the update's bytes are all there, and nothing is written over them.
+  claim if succeeds {
+    every segment in target.segments {
+      every i, written in segment.payload.bytes {
+        every byte: u8 {
+          give(result.line_list(), segment.address + i, byte) == (byte == written)
+        }
+      }
+    }
+  }
 
   // Whatever the rules say, every byte is in a sector of the plan, which has no calibration.
   claim every address: Int {

@@ -271,10 +271,18 @@ fn export(file: cli.File, board: Str, options: Export) {
   claim before io.read_text(input, _) { is_apart(input, options.out.path()) }
   claim before io.read(input, _) { is_apart(input, options.out.path()) }
 
-  // What's saved is a whole HEX file, with just the bytes of this board's segments.
+  // What's saved is a whole HEX file, with just the bytes of this board's segments, and any padding
+  // that was asked for. That stays in the sectors that the update erases.
   claim before save(_, text) {
     last read_target(file, board) returned target
-      and hex_file.describe(text.line_list(), target.segments)
+      and if options.pad is some(word) {
+        numbers.parse_size(word) is some(size)
+          and UnitSize.of(size) is some(unit)
+          and hex_export.describe_padded(text.line_list(), target.segments, unit)
+          and padding.are_units_erased(target, unit)
+      } else {
+        hex_file.describe(text.line_list(), target.segments)
+      }
   }
 
   // With --boards, the update has passed the check against that file.
