@@ -52,7 +52,7 @@ The update is refused if that board's sectors differ in FILE, however its lines 
 
 The exit code is 1 for an update that's refused or damaged, 2 for a mistake in the arguments or the input files, and 3 if the output couldn't be written. After a 3, the output is the old file, or the whole new one if only the disk's last sync failed. A command that's killed while it saves may leave a hidden file beside the output, which the next save removes.
 
-Files are held in memory, so allow about twice the size of the update, plus the image. `plan` also needs about 60 bytes for each sector that it lists. `--boards` needs the size of its file, and about 100 bytes for each `sectors` or `protect` line. `--hex` needs the size of its file, and about 100 bytes for each line. `export` needs the size of its output, and about 100 bytes for each segment.
+Files are held in memory, so allow about twice the size of the update, plus the image. `plan` also needs about 60 bytes for each sector that it lists. `--boards` needs the size of its file, and about 100 bytes for each `sectors` or `protect` line. `--hex` needs the size of its file, and about 100 bytes for each line. `export` needs the size of its output, and about 100 bytes for each segment. `--pad` adds the size of the padding, and another 100 bytes or so for each segment.
 
 ## Intel HEX
 `export` writes one board's segments as Intel HEX, for a flash programmer. `build` reads Intel HEX, such as a linker's, with `--hex FILE BOARDS`, which you can repeat and mix with `--piece`:
@@ -76,7 +76,15 @@ Each line is one record, in either letter case, and ends in LF or CR LF, which t
 
 Data runs on past offset 0xFFFF, except under a type 02 base, where tools disagree. That's a mistake, and so is any other line, a wrong length or checksum, or a byte past 0xFFFFFFFF. The message gives the first such line. It's also a mistake if a file has no end record or no data, or if two records disagree about a byte.
 
-An exported file has each written byte once, even if it's 0xFF, and no others, so `export` needs no `--before` or `--blank`. Its data records are in order of address, and each is as long as it can be without crossing a multiple of 16. A type 04 record comes before the first, and whenever the upper 16 address bits change. A board with nothing to write gets just the end record. The file is in capitals, and its lines end in LF.
+An exported file has each written byte once, even if it's 0xFF, and no others unless you ask for padding, so `export` needs no `--before` or `--blank`. Its data records are in order of address, and each is as long as it can be without crossing a multiple of 16. A type 04 record comes before the first, and whenever the upper 16 address bits change. A board with nothing to write gets just the end record. The file is in capitals, and its lines end in LF.
+
+For a programmer that wants whole write units, give `export` `--pad SIZE`:
+
+    ./fwimage export update.fwu rev-a --pad 256 --out padded.hex
+
+A unit is SIZE bytes that start at a multiple of SIZE. SIZE is written as in the board file, and is a power of two from 1 to 4K. Where the update writes part of a unit, the file has 0xFF at the rest of it, laid out like any other data. Units that it doesn't write to stay out of the file, and `--pad 1` adds nothing.
+
+Padding has to stay in the sectors that the update erases, since a programmer would erase any other sector to write it, and that one may hold calibration. So the export is refused if a unit reaches another sector, or an address that isn't flash. That can't happen if every sector starts and ends at a multiple of SIZE.
 
 ## The update file
 Numbers are big-endian. An `address` or a `crc` has 4 bytes, and a `number` has 8. A `list` is a number and then that many items. Names and data are lists of bytes. The CRC-32 is zlib's. It shows damage, and is no signature.
@@ -95,7 +103,8 @@ A board's regions and segments are in order of address. To install an update, er
 - No update, whether it's built or read from a file, erases a sector with a protected byte, gives a board two different bytes for one address, or writes outside its flash. Once the pieces have been read, they're only refused for one of those reasons, or for naming an unknown board.
 - Each board gets exactly the pieces that name it, at their addresses. What `build` saves is that update, for the board file and every `--piece` and `--hex` that it was given.
 - A HEX file's pieces have exactly the bytes that its records give, at their addresses, with one piece for each unbroken run. Its text is refused if it has a bad line, no end record, no data or records that disagree, and for no other reason. A file that has lost whole records from its end is refused.
-- What `export` saves is a whole, well-formed HEX file, with exactly the bytes that the update writes on the board that was asked for. Each of them is in a sector of the erase plan, and none is protected.
+- What `export` saves is a whole, well-formed HEX file, with exactly the bytes that the update writes on the board that was asked for. With `--pad`, it also has 0xFF at every unwritten address of the units that are written to, and nothing else, so `--pad 1` adds no byte. Each byte in the file, padding included, is in a sector of the erase plan, and none is protected.
+- Once SIZE has been read, padding is refused if a unit reaches outside the erased sectors, and for no other reason.
 - The erase plan has every sector that's written to, once and in order, and no other. `plan` prints a line for each of them, and then for each segment and each protected area.
 - The image has each segment's bytes, 0xFF in the rest of the erased sectors, and the old bytes everywhere else, including every protected one. What `apply` saves is that image, for the board that was asked for, on `--before` or on blank flash.
 - With `--boards`, a plan is printed, or an image or a HEX file is saved, only if that file's board has exactly the update's sectors, and no erased sector has a byte that the file protects on it. Once that board has been read, the check refuses for no other reason. The plan, the image and the HEX file are still the update's own.
@@ -114,6 +123,7 @@ The proofs stop here:
 These are only tested:
 - Turning a word into a number, which names are allowed, and splitting the command line into its options.
 - That a valid board file or command is accepted, and that `--before` with `--blank` isn't.
+- Which sizes `--pad` accepts, and that `--pad 1` gives the same text as no `--pad`.
 - Which `--piece` names are taken for HEX files, and the order of segments at one address.
 - That a HEX file which is cut short in the middle of a line is refused.
 - How an exported file is laid out: its records' order and lengths, that no byte is repeated, its type 04 records, capitals and line endings.
@@ -124,4 +134,4 @@ These are only tested:
 - That the encoding is the layout above.
 - That the bytes to be saved reach the disk, whole or not at all.
 
-The tests include a byte-by-byte model of the rules, run against the whole command on boards with up to three protected areas, a model of reading and writing Intel HEX, and a separate reader of the update file in test/large.py.
+The tests include a byte-by-byte model of the rules, run against the whole command on boards with up to three protected areas, a model of reading, padding and writing Intel HEX, and a separate reader of the update file in test/large.py.
