@@ -99,39 +99,51 @@ Numbers are big-endian. An `address` or a `crc` has 4 bytes, and a `number` has 
 A board's regions and segments are in order of address. To install an update, erase every sector that one of the board's segments touches, and only then write the segments.
 
 ## What's proved
+Building an update:
 - If a board file is accepted, each board has exactly the sectors and the protected areas of the lines under its `board` line, so no `protect` line is lost. No text after a lone carriage return is skipped as a comment.
-- No update, whether it's built or read from a file, erases a sector with a protected byte, gives a board two different bytes for one address, or writes outside its flash. Once the pieces have been read, they're only refused for one of those reasons, or for naming an unknown board.
-- Each board gets exactly the pieces that name it, at their addresses. What `build` saves is that update, for the board file and every `--piece` and `--hex` that it was given.
-- A HEX file's pieces have exactly the bytes that its records give, at their addresses, with one piece for each unbroken run. Its text is refused if it has a bad line, no end record, no data or records that disagree, and for no other reason. A file that has lost whole records from its end is refused.
-- What `export` saves is a whole, well-formed HEX file, with exactly the bytes that the update writes on the board that was asked for. With `--pad`, it also has 0xFF at every unwritten address of the units that are written to, and nothing else, so `--pad 1` adds no byte. Each byte in the file, padding included, is in a sector of the erase plan, and none is protected.
-- Once SIZE has been read, padding is refused if a unit reaches outside the erased sectors, and for no other reason.
-- The erase plan has every sector that's written to, once and in order, and no other. `plan` prints a line for each of them, and then for each segment and each protected area.
-- The image has each segment's bytes, 0xFF in the rest of the erased sectors, and the old bytes everywhere else, including every protected one. What `apply` saves is that image, for the board that was asked for, on `--before` or on blank flash.
-- With `--boards`, a plan is printed, or an image or a HEX file is saved, only if that file's board has exactly the update's sectors, and no erased sector has a byte that the file protects on it. Once that board has been read, the check refuses for no other reason. The plan, the image and the HEX file are still the update's own.
+- A HEX file's pieces have exactly the bytes that its records give, at their addresses, with one piece for each unbroken run.
+- The HEX reader refuses a bad line, a missing end record, a file with no data and records that disagree, and nothing else. So a file that has lost whole records from its end is refused.
+- In the update that `build` saves, each board gets exactly the pieces that name it, from every `--piece` and `--hex`, at their addresses.
+- No update, whether it's built or read from a file, erases a sector with a protected byte, gives a board two different bytes for one address, or writes outside its flash. The check of the pieces refuses those three things and an unknown board, and nothing else.
+
+Reading an update:
+- An update reads back as the one that was built, and stores no payload twice.
+- An update file is refused if any one byte is changed, if it's cut short anywhere, or if bytes are added at its end. A malformed one is refused even with a good checksum.
+
+Plans, images and exported files:
+- The erase plan has every sector that's written to, once and in order, and no other. `plan` prints those sectors, then the segments, and then the protected areas.
+- The image that `apply` saves has each of the board's segments, and 0xFF in the rest of the erased sectors. Every other byte, including every protected one, is as it was in `--before` or in blank flash.
 - An image starts from blank flash only with `--blank`, or if the board has no protected area in the update or in the `--boards` file.
-- The bytes of an update read back as the same update, and hold no payload twice. They're refused with any one byte changed, cut short anywhere, or with bytes added at the end.
-- A file is only accepted if it's, byte for byte, the encoding of the tables that were read from it, so a malformed one is refused even with a good checksum.
-- A command that's refused, or has a mistake in its input, prints no plan and writes no file. `show` and `plan` never write one. `build`, `apply` and `export` write only `--out`, and only once the system has said that it's none of the files that they read.
+- `export` saves a whole, well-formed HEX file, with exactly the bytes that the update writes on that board. `--pad` adds 0xFF at the rest of each unit that's written to, and nothing else, so `--pad 1` adds no byte.
+- Every exported byte, padding included, is in a sector of the erase plan, and none is protected. The check of the padding refuses a unit that reaches outside those sectors, and nothing else.
+- With `--boards`, you get a plan, an image or a HEX file only if the board has the same sectors in that file, and no erased sector has a byte that the file protects on it. That check refuses nothing else, and the output still comes from the update alone.
+
+Your files:
+- A command that's refused, or has a mistake in its input, prints no plan and writes no file. `show` and `plan` never write one.
+- `build`, `apply` and `export` write only `--out`, and only after checking that it isn't one of their inputs.
 
 The proofs stop here:
-- Without `--boards`, an update that's read from a file is judged only by the memory map in that file. With it, only the board that you ask for is compared.
+- An update is judged by the memory map that it was built with. `--boards` adds a check for just the board that you ask for.
+- A board file or a `--piece` that's been cut short can still be accepted, and so can a HEX file that has lost records from its middle.
 - A `--before` image is taken as it is, whether or not it holds real calibration.
 - They can't cover a flash programmer that's set to erase the whole chip, and not just the sectors that it writes.
-- They're about commands that finish, and not one that runs out of memory. An overflow or a bad index is either ruled out or checked at run time.
+- They don't promise that a command finishes. It could run out of memory, or be stopped by a run-time check, such as for an overflow.
 - They don't cover another program that changes the files or their names while a command runs.
 
 These are only tested:
-- Turning a word into a number, which names are allowed, and splitting the command line into its options.
-- That a valid board file or command is accepted, and that `--before` with `--blank` isn't.
+- That a valid command with valid files succeeds. Where a rule above says that a check refuses "nothing else", that's proved of the check, and not of the whole command.
+- Reading numbers, which names are allowed, and splitting the command line into its options.
+- That `--before` with `--blank` is refused.
 - Which sizes `--pad` accepts, and that `--pad 1` gives the same text as no `--pad`.
 - Which `--piece` names are taken for HEX files, and the order of segments at one address.
 - That a HEX file which is cut short in the middle of a line is refused.
-- How an exported file is laid out: its records' order and lengths, that no byte is repeated, its type 04 records, capitals and line endings.
+- How an exported file is laid out: its records' order and lengths, that no address is given twice, its type 04 records, capitals and line endings.
 - That a comment can't hide a line after the other line breaks, such as a form feed or U+2028.
-- What each line of a plan says, its totals, and all that `show` and the error messages print.
-- Which exit code a command ends with.
+- What each line of a plan says, including its addresses, and the totals.
+- That `show` checks the update as the other commands do, and all that it prints.
+- The error messages, and which exit code a command ends with.
 - That time and memory stay in proportion to the pieces, the board file and the output.
-- That the encoding is the layout above.
-- That the bytes to be saved reach the disk, whole or not at all.
+- That an update file has the layout in "The update file".
+- That the output reaches the disk unchanged, and whole or not at all.
 
 The tests include a byte-by-byte model of the rules, run against the whole command on boards with up to three protected areas, a model of reading, padding and writing Intel HEX, and a separate reader of the update file in test/large.py.
