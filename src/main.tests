@@ -794,14 +794,32 @@ test "segments at one address have --piece before --hex, and share payloads" wit
   })
 }
 
+const use_hex = "--piece would flash this as text: use --hex FILE BOARDS for Intel HEX"
+const use_raw_binary = "--piece needs a raw binary, and this is named as another format"
+
 test "a piece with a HEX file's name is refused before it's read" with scenarios {
   with_hex_update(() => {
     name = each("fw.hex", "gone.HEX", "gone.ihex", "gone/fw.bin.iHex", ".hex")
     expect_no_build(
       "boards.txt -p gone 0x0800ffc0 b --piece {name} 0x0800ffc0 b",
       2,
-      "{name}: --piece would flash this as text: use --hex FILE BOARDS for Intel HEX",
+      "{name}: {use_hex}",
     )
+  })
+}
+
+test "a piece that's named as another format is refused before any file is read" with scenarios {
+  with_tool(() => {
+    write_file("boards.txt", "board a\nsectors 0 2 x 64K\nsectors 0x08000000 2 x 64K\n")
+    write_file("app.ELF", "\u{7f}ELF-app")
+    write_file("fw.ihx", ":0400000041424344F2\n{hex_end}")
+    (arguments, message) = each(
+      ("boards.txt --piece app.ELF 0x08010000 a", "app.ELF: {use_raw_binary}"),
+      ("boards.txt --piece fw.ihx 0 a", "fw.ihx: {use_hex}"),
+      ("missing.txt --piece missing.s19 0 a", "missing.s19: {use_raw_binary}"),
+    )
+
+    expect_no_build(arguments, 2, message)
   })
 }
 
