@@ -146,10 +146,9 @@ fn build(boards_file: cli.File, options: Build) {
     last assemble returned built and bytes == update_file.encode(built)
   }
 
-  // A HEX file isn't flashed as its text.
-  claim before read_inputs(pieces, _) {
-    every piece in pieces { not has_hex_name(piece.0.text()) }
-  }
+  // A piece that's named as another format is never flashed, and stops the build before any read.
+  claim before read_inputs(pieces, _) { are_named_as_raw(pieces) }
+  claim before read_boards(_) { are_named_as_raw(options.pieces) }
 
   if options.pieces.is_empty() and options.hex_files.is_empty() {
     fail bad_input("--piece or --hex is needed (see --help)")
@@ -180,6 +179,15 @@ fn build(boards_file: cli.File, options: Build) {
   boards = read_boards(boards_file)
   inputs = read_inputs(options.pieces, options.hex_files)
   save(out, update_file.encode(assemble(boards, inputs)))
+}
+
+spec fn are_named_as_raw(pieces: Pieces) -> Bool {
+  endings = [
+    ".hex", ".ihex", ".ihx", ".elf", ".axf", ".srec", ".s19", ".s28", ".s37", ".mot", ".fwu",
+  ]
+  every piece in pieces {
+    every ending in endings { not piece.0.text().ends_with_no_case_ascii(ending) }
+  }
 }
 
 fn has_hex_name(name: Str) -> Bool {

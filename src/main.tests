@@ -823,6 +823,32 @@ test "a piece that's named as another format is refused before any file is read"
   })
 }
 
+const hex_endings: List<Text> = ["hex", "ihex", "ihx"]
+const other_endings: List<Text> = ["elf", "axf", "srec", "s19", "s28", "s37", "mot", "fwu"]
+
+// Each bit of `capitals` gives the case of one letter.
+test "only the end of a piece's name counts, in any case" (capitals: u8) with scenarios {
+  with_tool(() => {
+    for ending in hex_endings + other_endings {
+      word = List
+        .filled_by(ending.size, i => {
+          if ((capitals >> i) & 1) == 1 { ending[i].upper_ascii() } else { ending[i] }
+        })
+        .utf8_lossy()
+
+      advice = if hex_endings.has(ending) { use_hex } else { use_raw_binary }
+      for name in [".{word}", "fw.{word}", "gone/fw.bin.{word}"] {
+        expect_no_build("gone -p gone 0x100 rev-b -p {name} 0x100 rev-b", 2, "{name}: {advice}")
+      }
+
+      for name in [word, "fw{word}", "fw.x{word}", "fw.{word}x", "fw.{word}.bin"] {
+        write_file(name, "\u{7f}ELF")
+        expect run_command("build boards -p {name} 0x100 rev-b -o built") == CommandResult {}
+      }
+    }
+  })
+}
+
 test "a piece with any other name is flashed as it is" with scenarios {
   with_tool(() => {
     name = each("hex", "fwhex", "fw.hex.bin", "fw.xhex")
