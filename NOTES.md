@@ -17,6 +17,7 @@
 11. An exported file has exactly the bytes that the update writes on that board, and with `--pad` the 0xFF that completes their units. All of it is in the plan's sectors, so programming it erases only those, and never my calibration.
 12. Padding is only ever 0xFF, and never changes, moves or drops a byte that my update writes.
 13. Without `--pad`, or with `--pad 1`, I get the same file, with no padding.
+14. A `--piece` that's named as Intel HEX, ELF, S-records or an update, by the endings in README.md, never gets into an update.
 
 ## Other rules
 - The rest of an erased sector becomes 0xFF: a byte that shares a sector with a piece, and that no piece writes, isn't kept.
@@ -37,10 +38,10 @@
 - A board that's listed twice for one piece gets it once. A piece or a HEX file that's given twice has each of its segments twice.
 - A sector is erased even if the piece's bytes there are all 0xFF, or are what it already holds.
 - One board's refusal stops the whole update, and only the first problem is reported.
-- `build` looks for mistakes in this order: the arguments (such as a `--piece` with a HEX file's name), the board file, each `--piece`, each `--hex`, and then the boards that they name.
+- `build` looks for mistakes in this order: the arguments (such as a `--piece` that's named as another format), the board file, each `--piece`, each `--hex`, and then the boards that they name.
 - A HEX file's first bad line is reported before a missing end record, that before a lack of data, and that before records that disagree. If they disagree about several bytes, the message gives one of them.
 - A HEX line has nothing but its record. A space, a byte order mark, a Ctrl-Z or a lone carriage return makes it a bad line, even if it's otherwise empty. Empty lines count toward "line N".
-- A `--hex` file may have any name. A `--piece` is only taken for HEX by the name that it's given as, and never by its contents.
+- A `--hex` file may have any name. A `--piece` is judged by the name that it's given as, and not by the name that a link leads to.
 - A refusal names a HEX file once even if it's given twice, and a `--piece` file once for each of its pieces that's involved.
 - A file is read again for each `--piece` or `--hex` that names it, so a pipe can only be named once.
 - `build`, `apply` and `export` print nothing when they succeed, and the same inputs always give the same bytes.

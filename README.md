@@ -42,6 +42,12 @@ The last of those prints:
     keep   0x0800c000-0x0800c0ff         256  calibration
     rev-a erases 5 sectors (360,448 bytes) and writes 3 segments (95,000 bytes)
 
+A `--piece` is a raw binary, and is flashed as it is. So it's a mistake if its name ends in one of these, in any case:
+- `.hex`, `.ihex` or `.ihx`. Give Intel HEX to `--hex`, below.
+- `.elf`, `.axf`, `.srec`, `.s19`, `.s28`, `.s37`, `.mot` or `.fwu`.
+
+Only the end of the name counts, and never the contents. An ELF file under any other name, such as `app.elf.bin` or `app`, is flashed with its headers.
+
 The image that `apply` writes has all of the board's sectors in order of address, with no gaps, and `show` gives the offset of each run of them. It starts from an image of the same layout that you pass as `--before IMAGE`, or with `--blank` from blank flash (0xFF). You can't give both. A board with a protected area, in the update or in the `--boards` file below, needs one of them, and any other board starts blank by default. An image from `--blank` has no calibration, so don't write it to a real board whole.
 
 An update is checked against the memory map that it was built with. To check an old one against today's board file as well, give `plan`, `apply` or `export` `--boards FILE`:
@@ -63,7 +69,7 @@ Files are held in memory, so allow about twice the size of the update, plus the 
       --hex rev-a.hex rev-a \
       --piece font.bin 0x08040000 rev-a
 
-Each unbroken run of addresses in a HEX file is one piece, so its gaps aren't written and cause no erasing. Segments at one address have the `--piece` ones first and then the `--hex` ones, each in the order given. A `--piece` whose name ends in `.hex` or `.ihex`, in any case, is a mistake.
+Each unbroken run of addresses in a HEX file is one piece, so its gaps aren't written and cause no erasing. Segments at one address have the `--piece` ones first and then the `--hex` ones, each in the order given.
 
 Each line is one record, in either letter case, and ends in LF or CR LF, which the last may lack. Empty lines are skipped. Records may come in any order, and may repeat an address with the same byte.
 
@@ -103,6 +109,7 @@ Building an update:
 - If a board file is accepted, each board has exactly the sectors and the protected areas of the lines under its `board` line, so no `protect` line is lost. No text after a lone carriage return is skipped as a comment.
 - A HEX file's pieces have exactly the bytes that its records give, at their addresses, with one piece for each unbroken run.
 - The HEX reader refuses a bad line, a missing end record, a file with no data and records that disagree, and nothing else. So a file that has lost whole records from its end is refused.
+- A `--piece` whose name has one of the endings in "Using it" never gets into an update. `build` stops before it reads the board file or any piece.
 - In the update that `build` saves, each board gets exactly the pieces that name it, from every `--piece` and `--hex`, at their addresses.
 - No update, whether it's built or read from a file, erases a sector with a protected byte, gives a board two different bytes for one address, or writes outside its flash. The check of the pieces refuses those three things and an unknown board, and nothing else.
 
@@ -135,7 +142,7 @@ These are only tested:
 - Reading numbers, which names are allowed, and splitting the command line into its options.
 - That `--before` with `--blank` is refused.
 - Which sizes `--pad` accepts, and that `--pad 1` gives the same text as no `--pad`.
-- Which `--piece` names are taken for HEX files, and the order of segments at one address.
+- That a `--piece` with any other name is accepted, and the order of segments at one address.
 - That a HEX file which is cut short in the middle of a line is refused.
 - How an exported file is laid out: its records' order and lengths, that no address is given twice, its type 04 records, capitals and line endings.
 - That a comment can't hide a line after the other line breaks, such as a form feed or U+2028.

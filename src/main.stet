@@ -154,13 +154,7 @@ fn build(boards_file: cli.File, options: Build) {
     fail bad_input("--piece or --hex is needed (see --help)")
   }
 
-  for (file, _, _) in options.pieces {
-    if has_hex_name(file.text()) {
-      fail bad_input(
-        "{file.text()}: --piece would flash this as text: use --hex FILE BOARDS for Intel HEX"
-      )
-    }
-  }
+  for (file, _, _) in options.pieces { check_piece_name(file.text()) }
 
   out = options.out.path()
   protect_input(boards_file, out)
@@ -190,8 +184,19 @@ spec fn are_named_as_raw(pieces: Pieces) -> Bool {
   }
 }
 
-fn has_hex_name(name: Str) -> Bool {
-  name.ends_with_no_case_ascii(".hex") or name.ends_with_no_case_ascii(".ihex")
+// Only the name counts, so that such a file can still be flashed on purpose, as app.elf.bin.
+fn check_piece_name(name: Str) {
+  if ends_with_any(name, [".hex", ".ihex", ".ihx"]) {
+    fail bad_input("{name}: --piece would flash this as text: use --hex FILE BOARDS for Intel HEX")
+  }
+
+  if ends_with_any(name, [".elf", ".axf", ".srec", ".s19", ".s28", ".s37", ".mot", ".fwu"]) {
+    fail bad_input("{name}: --piece needs a raw binary, and this is named as another format")
+  }
+}
+
+fn ends_with_any(name: Str, endings: [Str]) -> Bool {
+  endings.any(ending => name.ends_with_no_case_ascii(ending))
 }
 
 fn plan(file: cli.File, board: Str, options: Plan) {
