@@ -733,6 +733,80 @@ test "a mistake in a HEX file stops the build, and names the file" with scenario
   })
 }
 
+const two_banks = "board a\nsectors 0 2 x 64K\nsectors 0x08000000 2 x 64K\n"
+
+test "a HEX file that mixes two kinds of base is refused" with scenarios {
+  with_tool(() => {
+    (records, line_number) = each(
+      (":020000021000EC\n:020000040800F2\n:0400000041424344F2\n", 3),
+      (":020000040800F2\n:0400000041424344F2\n:020000020000FC\n:00001000F0\n:02001000454663\n", 5),
+    )
+
+    write_file("boards.txt", two_banks)
+    write_file("mixed.hex", "{records}{hex_end}")
+    expect_no_build(
+      "boards.txt --hex mixed.hex a",
+      2,
+      "mixed.hex: line {line_number}: two kinds of base are mixed, types 02 and 04, where tools differ",
+    )
+  })
+}
+
+test "a HEX file may use both kinds of base, if it sets the other back to 0" with scenarios {
+  with_tool(() => {
+    write_file("boards.txt", two_banks)
+    write_file("app.elf.bin", "\u{7f}ELF-app")
+    write_file(
+      "reset.hex",
+      """
+        :020000021000EC
+        :030020004C4F57EB
+        :020000040800F2
+        :020000020000FC
+        :020000040800F2
+        :0400000048494748DC
+        :00000001FF
+        """,
+    )
+
+    expect run_command(
+      "build boards.txt --out u.fwu --hex reset.hex a --piece app.elf.bin 0x08010000 a"
+    ) == CommandResult {}
+    expect_output(
+      "plan u.fwu a",
+      """
+        erase  0x00010000-0x0001ffff       65536
+        erase  0x08000000-0x0800ffff       65536
+        erase  0x08010000-0x0801ffff       65536
+        write  0x00010020-0x00010022           3
+        write  0x08000000-0x08000003           4
+        write  0x08010000-0x08010007           8
+        a erases 3 sectors (196,608 bytes) and writes 3 segments (15 bytes)
+        """,
+    )
+    expect_output(
+      "show u.fwu",
+      """
+        BOARD  FLASH                  SECTORS  SECTOR SIZE  IMAGE OFFSET
+        a      0x00000000-0x0001ffff        2        65536  0x00000000
+        a      0x08000000-0x0801ffff        2        65536  0x00020000
+
+        BOARD  PROTECTED  BYTES  NAME
+
+        BOARD  SEGMENT                BYTES  PAYLOAD
+        a      0x00010020-0x00010022      3        0
+        a      0x08000000-0x08000003      4        1
+        a      0x08010000-0x08010007      8        2
+
+        PAYLOAD  BYTES  CRC-32
+              0      3  042f3a2b
+              1      4  c79009e1
+              2      8  cd3fbf4b
+        """,
+    )
+  })
+}
+
 test "the rules for pieces apply to a HEX file" with scenarios {
   with_hex_update(() => {
     write_file(
