@@ -1,7 +1,7 @@
 // Reads an Intel HEX file, as a linker writes it.
 must only panic explicitly
 
-import ./hex_record { BadRecord, Record, offset_count, record_on }
+import ./hex_record { BadRecord, Kind, Record, offset_count, record_on }
 import ./segment { Payload, Segment, are_runs, find_conflict, put, runs_of }
 import ./span { Address, address_count, address_text }
 
@@ -86,6 +86,30 @@ pub spec fn describe(lines: [[u8]], segments: [Segment]) -> Bool {
   }
 }
 
+// The value of the latest record of this kind, or 0 if there's none.
+spec fn latest_value(lines: [[u8]], kind: Kind) -> Int {
+  last = lines.last() else return 0
+  if record_on(last) is some(record) and record.kind == kind and record.bytes is [high, low] {
+    high * 256 + low
+  } else {
+    latest_value(lines[..lines.size - 1], kind)
+  }
+}
+
+// The base for a tool that adds up the two kinds, as GNU objcopy does.
+spec fn summed_base_after(lines: [[u8]]) -> Int {
+  latest_value(lines, :segment_base) * 16 + latest_value(lines, :linear_base) * 65_536
+}
+
+// Every byte has the same address whether the two kinds of base replace each other or add up.
+pub spec fn are_unambiguous(lines: [[u8]]) -> Bool {
+  every i, line in lines {
+    if record_on(line) is some(Record { kind: :data, bytes, .. }) and bytes.size > 0 {
+      base_after(lines[..i]).address == summed_base_after(lines[..i])
+    }
+  }
+}
+
 // A good file that has lost a record from its end has no end record left, and so is refused.
 pub proof fn lost_lines_show(lines: [[u8]], kept: Int) {
   require are_good(lines), 0 <= kept <= lines.size
@@ -104,6 +128,9 @@ pub fn parse(file: [u8]) -> List<Segment> {
   claim if succeeds {
     describe(lines, result) and are_runs(result) and result.size > 0
   }
+
+  // Whatever the rules say, no byte goes to one address here and to another in other tools.
+  claim if succeeds { are_unambiguous(lines) }
 
   // Nothing is refused without a reason, and a bad line is the first one.
   claim if fails mistake { is_mistake_in(lines, mistake) }

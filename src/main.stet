@@ -421,7 +421,9 @@ spec fn is_hex_from(input: Input, file: cli.File, board_names: Str) -> Bool {
   are_runs(input.segments)
     and input.boards.map(name => name.bytes) == board_names.parts(',')
     and any io.read(path, _) returned text {
-      path == file.path() and hex_file.describe(text.line_list(), input.segments)
+      path == file.path()
+        and hex_file.describe(text.line_list(), input.segments)
+        and hex_file.are_unambiguous(text.line_list())
     }
 }
 

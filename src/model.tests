@@ -142,8 +142,20 @@ pub type HexLine =
   | start_address
   | empty
 
-// `stray` puts a line that isn't a record, or an early end record, among the others.
-pub data HexFile { lines: List<HexLine>, stray: (Spot, Bool)?, is_loose: Bool }
+// `stray` puts a line that isn't a record, or an early end record, among the others. With
+// `resets_bases`, each base comes after a 0 of the other type, so that many long files are good.
+pub data HexFile { lines: List<HexLine>, stray: (Spot, Bool)?, is_loose: Bool, resets_bases: Bool }
+
+fn HexFile.all_lines(self) -> List<HexLine> {
+  var lines = List<HexLine>()
+  for line in @lines {
+    if @resets_bases and line is :type_02(_) { lines.push(:type_04(0)) }
+    if @resets_bases and line is :type_04(_) { lines.push(:type_02(0)) }
+    lines.push(line)
+  }
+
+  lines
+}
 
 pub type Reading = written(Map<Int, u8>) | mistake(Text)
 
@@ -153,7 +165,8 @@ fn wrapped(number: Int) -> Int { number.floor_mod(0x10000) }
 pub fn HexFile.spell_out(self) -> (Text, Reading) {
   var text = "", line_number = 0, bad_lines = List<Int>(), written = Map<Int, u8>()
   var base = 0, is_type_02 = false, disagrees = false
-  for i, line in @lines {
+  var latest_02 = 0, latest_04 = 0
+  for i, line in @all_lines() {
     if @stray is some((spot, is_end)) and spot == i {
       text.add(if is_end { ":00000001FF\n:0000000000\n" } else { "stray\n" })
       line_number += if is_end { 2 } else { 1 }
@@ -167,6 +180,10 @@ pub fn HexFile.spell_out(self) -> (Text, Reading) {
         bytes =
           List.filled_by(size, k => u8((start + k) % 127 + if spoiled == k { 129 } else { 0 }))
         text.add(hex_line(0, wrapped(offset), bytes))
+        if size > 0 and (if is_type_02 { latest_04 } else { latest_02 }) != 0 {
+          bad_lines.push(line_number)
+        }
+
         for k, byte in bytes {
           if start + k > 0xffff_ffff or (is_type_02 and wrapped(offset) + k > 0xffff) {
             bad_lines.push(line_number)
@@ -178,6 +195,7 @@ pub fn HexFile.spell_out(self) -> (Text, Reading) {
       }
       :type_02(value) | :type_04(value) => {
         is_type_02 = line is :type_02(_)
+        if is_type_02 { latest_02 = value } else { latest_04 = value }
         base = wrapped(value) * if is_type_02 { 16 } else { 65_536 }
         text.add(hex_line(if is_type_02 { 2 } else { 4 }, 0, u16(wrapped(value)).be_bytes()))
       }
