@@ -18,6 +18,7 @@
 12. Padding is only ever 0xFF, and never changes, moves or drops a byte that my update writes.
 13. Without `--pad`, or with `--pad 1`, I get the same file, with no padding.
 14. A `--piece` that's named as Intel HEX, ELF, S-records or an update, by the endings in README.md, never gets into an update.
+15. My HEX file is accepted only if its bytes have the same addresses whether the two kinds of base replace each other or add up.
 
 ## Other rules
 - The rest of an erased sector becomes 0xFF: a byte that shares a sector with a piece, and that no piece writes, isn't kept.
@@ -40,6 +41,7 @@
 - One board's refusal stops the whole update, and only the first problem is reported.
 - `build` looks for mistakes in this order: the arguments (such as a `--piece` that's named as another format), the board file, each `--piece`, each `--hex`, and then the boards that they name.
 - A HEX file's first bad line is reported before a missing end record, that before a lack of data, and that before records that disagree. If they disagree about several bytes, the message gives one of them.
+- A data record under mixed bases is reported as that, even if it also runs past offset 0xFFFF or the last address.
 - A HEX line has nothing but its record. A space, a byte order mark, a Ctrl-Z or a lone carriage return makes it a bad line, even if it's otherwise empty. Empty lines count toward "line N".
 - A `--hex` file may have any name. A `--piece` is judged by the name that it's given as, and not by the name that a link leads to.
 - A refusal names a HEX file once even if it's given twice, and a `--piece` file once for each of its pieces that's involved.

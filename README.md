@@ -80,6 +80,8 @@ Each line is one record, in either letter case, and ends in LF or CR LF, which t
 | 02, 04 | 2 | The base becomes this value times 16, or times 65,536. |
 | 03, 05 | 4 | A start address, which is ignored. |
 
+Some tools add a type 02 base to a type 04 one, and others take just the later. So a data record with any bytes is a mistake if its base is of one of those types, and the latest record of the other type isn't 0. That holds even if its own base is 0. A file may use both types if it sets one back to 0 before it uses the other, as GNU objcopy does.
+
 Data runs on past offset 0xFFFF, except under a type 02 base, where tools disagree. That's a mistake, and so is any other line, a wrong length or checksum, or a byte past 0xFFFFFFFF. The message gives the first such line. It's also a mistake if a file has no end record or no data, or if two records disagree about a byte.
 
 An exported file has each written byte once, even if it's 0xFF, and no others unless you ask for padding, so `export` needs no `--before` or `--blank`. Its data records are in order of address, and each is as long as it can be without crossing a multiple of 16. A type 04 record comes before the first, and whenever the upper 16 address bits change. A board with nothing to write gets just the end record. The file is in capitals, and its lines end in LF.
@@ -108,6 +110,7 @@ A board's regions and segments are in order of address. To install an update, er
 Building an update:
 - If a board file is accepted, each board has exactly the sectors and the protected areas of the lines under its `board` line, so no `protect` line is lost. No text after a lone carriage return is skipped as a comment.
 - A HEX file's pieces have exactly the bytes that its records give, at their addresses, with one piece for each unbroken run.
+- A HEX file is accepted only if each of its bytes has the same address whether type 02 and type 04 bases replace each other or add up.
 - The HEX reader refuses a bad line, a missing end record, a file with no data and records that disagree, and nothing else. So a file that has lost whole records from its end is refused.
 - A `--piece` whose name has one of the endings in "Using it" never gets into an update. `build` stops before it reads the board file or any piece.
 - In the update that `build` saves, each board gets exactly the pieces that name it, from every `--piece` and `--hex`, at their addresses.

@@ -17,7 +17,7 @@ spec fn Draft.is_sound(self) -> Bool {
   has_whole_lines(@file)
     and are_good(lines)
     and not have_end(lines)
-    and if @upper is some(upper) { base_after(lines) == Base { address: upper * 65_536 } }
+    and base_after(lines) == Base { address: (@upper else 0) * 65_536 }
 }
 
 spec fn Draft.gives(self, address: Int, byte: u8) -> Bool { give(@file.line_list(), address, byte) }

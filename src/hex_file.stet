@@ -7,7 +7,12 @@ import ./span { Address, address_count, address_text }
 
 pub type Mistake = bad_line(line_number: Int, LineProblem) | no_end | no_data | conflict(Address)
 
-pub type LineProblem = bad_record(BadRecord) | past_last_address | past_last_offset | after_end
+pub type LineProblem =
+  | bad_record(BadRecord)
+  | mixed_bases
+  | past_last_address
+  | past_last_offset
+  | after_end
 
 pub Mistake is Shown {
   fn text(self) -> Text {
@@ -23,28 +28,34 @@ pub Mistake is Shown {
 fn LineProblem.message(self) -> Str {
   match self {
     :bad_record(record) => record.message
+    :mixed_bases => "two kinds of base are mixed, types 02 and 04, where tools differ"
     :past_last_address => "this runs past the last address, 0xffffffff"
     :past_last_offset => "this runs past offset 0xffff under a type 02 base, where tools differ"
     :after_end => "this comes after the end record, so two files may have been joined"
   }
 }
 
-// What a data record's offset is added to. `is_segmented` says that a type 02 record set it.
-pub data Base { address: Address = 0, is_segmented: Bool = false } where address <= 0xffff_0000
+// What a data record's offset is added to. `is_segmented` says that a type 02 record set it, and
+// `other` is the latest base of the other kind, which some tools add as well.
+pub data Base { address: Address = 0, is_segmented: Bool = false, other: Address = 0 }
+  where address <= 0xffff_0000
 
 // ## What a file says
 
 pub spec fn base_after(lines: [[u8]]) -> Base {
   last = lines.last() else return Base {}
+  above = base_after(lines[..lines.size - 1])
   match record_on(last) {
     some(Record { kind: :segment_base, bytes, .. }) => Base {
       address: (bytes[0] * 256 + bytes[1]) * 16,
       is_segmented: true,
+      other: if above.is_segmented { above.other } else { above.address },
     }
     some(Record { kind: :linear_base, bytes, .. }) => Base {
       address: (bytes[0] * 256 + bytes[1]) * 65_536,
+      other: if above.is_segmented { above.address } else { above.other },
     }
-    else => base_after(lines[..lines.size - 1])
+    else => above
   }
 }
 
@@ -76,6 +87,7 @@ pub spec fn fits(record: Record, base: Base) -> Bool {
   if record.kind is :data {
     base.address + record.offset + record.bytes.size <= 0x1_0000_0000
       and (not base.is_segmented or record.offset + record.bytes.size <= 0x1_0000)
+      and (record.bytes.size == 0 or base.other == 0)
   }
 }
 
@@ -110,6 +122,20 @@ pub spec fn are_unambiguous(lines: [[u8]]) -> Bool {
   }
 }
 
+proof fn good_lines_are_unambiguous(lines: [[u8]]) {
+  require are_good(lines)
+  claim are_unambiguous(lines)
+  claim summed_base_after(lines) == base_after(lines).address + base_after(lines).other
+  claim base_after(lines).address
+    == if base_after(lines).is_segmented {
+      latest_value(lines, :segment_base) * 16
+    } else {
+      latest_value(lines, :linear_base) * 65_536
+    }
+
+  if lines.size > 0 { good_lines_are_unambiguous(lines[..lines.size - 1]) }
+}
+
 // A good file that has lost a record from its end has no end record left, and so is refused.
 pub proof fn lost_lines_show(lines: [[u8]], kept: Int) {
   require are_good(lines), 0 <= kept <= lines.size
@@ -136,6 +162,7 @@ pub fn parse(file: [u8]) -> List<Segment> {
   claim if fails mistake { is_mistake_in(lines, mistake) }
 
   var segments = read_lines(file.lines())
+  proof good_lines_are_unambiguous(lines)
   if segments.is_empty() { fail Mistake.no_data }
 
   segments.sort_by_int(segment => segment.address)
@@ -199,11 +226,8 @@ fn read_lines(lines: [[u8]]) -> List<Segment> {
         })
       }
       :end => has_ended = true
-      :segment_base => base = Base {
-        address: Int(record.bytes.load_be16(0)) * 16,
-        is_segmented: true,
-      }
-      :linear_base => base = Base { address: Int(record.bytes.load_be16(0)) * offset_count }
+      :segment_base | :linear_base =>
+        base.set(record.bytes.load_be16(0), is_segmented: record.kind is :segment_base)
       :segment_start | :linear_start => {}
     }
   }
@@ -212,9 +236,16 @@ fn read_lines(lines: [[u8]]) -> List<Segment> {
   segments
 }
 
+fn Base.set(edit self, value: u16, is_segmented: Bool) {
+  if is_segmented != @is_segmented { @other = @address }
+  @address = Int(value) * if is_segmented { 16 } else { offset_count }
+  @is_segmented = is_segmented
+}
+
 fn place(take record: Record, base: Base) -> Segment {
   require record.bytes.size > 0
 
+  if base.other != 0 { fail LineProblem.mixed_bases }
   end = Int(record.offset) + record.bytes.size
   if base.is_segmented and end > offset_count { fail LineProblem.past_last_offset }
   if base.address + end > address_count { fail LineProblem.past_last_address }

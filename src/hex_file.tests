@@ -15,8 +15,10 @@ test "the base starts at 0, and each type 02 or 04 record replaces it" {
     data_at(5, "a"),
     type_04(0x0800),
     data_at(5, "b"),
+    type_04(0),
     type_02(0x1234),
     data_at(5, "c"),
+    type_02(0),
     type_04(2),
     data_at(5, "d"),
     end,
@@ -27,6 +29,22 @@ test "the base starts at 0, and each type 02 or 04 record replaces it" {
       segment_at(0x20005, "d"),
       segment_at(0x0800_0005, "b"),
     ]
+}
+
+test "data is refused while the other kind of base isn't 0, even if its own is" {
+  own: u16 = each(0, 1)
+  bases = each(
+    type_02(1) + type_04(0x0800) + type_04(own),
+    type_04(1) + type_02(0x0800) + type_02(own),
+    type_02(0) + type_02(1) + type_04(own),
+    type_02(1) + type_04(1) + type_02(own),
+  )
+
+  expect parse_all([bases, data_at(0, "a"), end]) fails :bad_line(4, :mixed_bases)
+  expect parse_all([bases, data_at(0xffff, "ab"), end]) fails :bad_line(4, :mixed_bases)
+
+  // The bases may be mixed where no byte goes by them.
+  expect parse_all([data_at(0, "a"), bases, data_at(0, ""), end]) == [segment_at(0, "a")]
 }
 
 test "start addresses, empty data records and other records' offsets change nothing" {
@@ -51,10 +69,10 @@ test "records may come in any order, and may repeat a byte" {
 
 test "bytes run on past offset 0xffff, except under a type 02 base" {
   expect parse_all([data_at(0xffff, "ab"), end]) == [segment_at(0xffff, "ab")]
-  expect parse_all([type_02(1), type_04(1), data_at(0xffff, "ab"), end])
+  expect parse_all([type_02(1), type_02(0), type_04(1), data_at(0xffff, "ab"), end])
     == [segment_at(0x1ffff, "ab")]
   expect parse_all([type_02(0xffff), data_at(0xfffe, "ab"), end]) == [segment_at(0x10ffee, "ab")]
-  expect parse_all([type_04(1), type_02(each(0, 1)), data_at(0xffff, "ab"), end]) fails :bad_line(
+  expect parse_all([type_04(0), type_02(each(0, 1)), data_at(0xffff, "ab"), end]) fails :bad_line(
     3,
     :past_last_offset,
   )
