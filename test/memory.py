@@ -1,8 +1,10 @@
 #!/usr/bin/env python3
 # Checks the peak memory of the built program, $PROGRAM. It runs in an empty folder.
 import os
+import random
 import subprocess
 import sys
+from dataclasses import dataclass
 from pathlib import Path
 
 MIB = 1 << 20
@@ -25,10 +27,6 @@ def peak_of(*arguments):
     return int(finished.stderr)
 
 
-def expect_within(peak, allowed, what):
-    assert peak <= allowed, f"{what} took {peak // MIB} MiB, where {allowed // MIB} are allowed"
-
-
 def line(kind, offset, data):
     fields = bytes([len(data), offset >> 8, offset & 0xFF, kind]) + data
     return b":%s%02X\n" % (fields.hex().encode(), -sum(fields) % 256)
@@ -45,11 +43,53 @@ def write_hex(records):
         file.write(line(1, 0, b""))
 
 
-# 100,000 runs on each of 10 boards.
-names = [f"b{n}" for n in range(10)]
-Path("boards.txt").write_text("".join(f"board {name}\nsectors 0 1024 x 4K\n" for name in names))
-write_hex((at, at.to_bytes(16, "big")) for at in range(0, 3_200_000, 32))
-peak_of("build", "boards.txt", "--hex", "in.hex", ",".join(names), "--out", "update.fwu")
-plan = peak_of("plan", "update.fwu", "b0")
-show = peak_of("show", "update.fwu")
-expect_within(show, plan + os.path.getsize("printed") + 4 * MIB, "show")
+@dataclass
+class Shape:
+    """Every board is the same, and all but the idle ones get all of the runs."""
+
+    boards: int = 1
+    idle_boards: int = 0
+    sectors_lines: int = 1
+    protect_lines: int = 0
+    sector_size: int = 4096
+    runs: int = 1
+    run_size: int = 16
+
+    def write_inputs(self):
+        """Returns the arguments that `build` takes them by."""
+        step = self.run_size + 16
+        data = random.Random(1)
+        write_hex((n * step, data.randbytes(self.run_size)) for n in range(self.runs))
+
+        # The last sector is left for the protected areas.
+        count = (self.runs * step // self.sector_size + 1) // self.sectors_lines + 1
+        size = count * self.sector_size
+        lines = [f"sectors {n * size} {count} x {self.sector_size}\n" for n in range(self.sectors_lines)]
+        lines += [f"protect {self.sectors_lines * size - 1} 1 trim\n"] * self.protect_lines
+        names = [f"b{n}" for n in range(self.boards + self.idle_boards)]
+        Path("boards.txt").write_text("".join(f"board {name}\n{''.join(lines)}" for name in names))
+        return ["boards.txt", "--hex", "in.hex", ",".join(names[: self.boards])]
+
+
+def check(shape):
+    """Yields a line for each command that takes too much memory."""
+    peak_of("build", *shape.write_inputs(), "--out", "update.fwu")
+    plan = peak_of("plan", "update.fwu", "b0")
+    peak = peak_of("show", "update.fwu")
+    allowed = plan + os.path.getsize("printed") + 4 * MIB
+    if peak > allowed:
+        yield f"show took {peak // MIB} MiB, where {allowed // MIB} are allowed, with {shape}"
+
+
+# Each of these has a great many of one thing.
+SHAPES = [
+    Shape(boards=10, runs=100_000),
+    Shape(idle_boards=140_000),
+    Shape(sectors_lines=270_000, sector_size=16),
+    Shape(protect_lines=270_000),
+    Shape(runs=270_000, run_size=3),
+]
+
+if __name__ == "__main__":
+    failures = [failure for shape in SHAPES for failure in check(shape)]
+    assert not failures, "\n".join(failures)
