@@ -58,7 +58,7 @@ The update is refused if that board's sectors differ in FILE, however its lines 
 
 The exit code is 1 for an update that's refused or damaged, 2 for a mistake in the arguments or the input files, and 3 if the output couldn't be written. After a 3, the output is the old file, or the whole new one if only the disk's last sync failed. A command that's killed while it saves may leave a hidden file beside the output, which the next save removes.
 
-Files are held in memory, so allow about twice the size of the update, plus the image. `plan` also needs about 60 bytes for each sector that it lists. `--boards` needs the size of its file, and about 100 bytes for each `sectors` or `protect` line. `--hex` needs the size of its file, and about 100 bytes for each line. `export` needs the size of its output, and about 100 bytes for each segment. `--pad` adds the size of the padding, and another 100 bytes or so for each segment.
+Files are held in memory, so allow about twice the size of the update, plus the image. `show` also needs the size of what it prints. `plan` also needs about 60 bytes for each sector that it lists. `--boards` needs the size of its file, and about 100 bytes for each `sectors` or `protect` line. `--hex` needs the size of its file, and about 100 bytes for each line. `export` needs the size of its output, and about 100 bytes for each segment. `--pad` adds the size of the padding, and another 100 bytes or so for each segment.
 
 ## Intel HEX
 `export` writes one board's segments as Intel HEX, for a flash programmer. `build` reads Intel HEX, such as a linker's, with `--hex FILE BOARDS`, which you can repeat and mix with `--piece`:

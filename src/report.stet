@@ -1,7 +1,7 @@
 // The text that `show` and `plan` print.
 import crc
-import unicode
 import ./board { Protected }
+import ./columns { add_table }
 import ./segment { Segment }
 import ./span { Span, address_text }
 import ./tables { Tables }
@@ -68,18 +68,27 @@ fn total(count: Int, noun: Str, bytes: Int) -> Text {
 
 // The tables have to be ones that `unpack` has accepted.
 pub fn contents(tables: Tables) -> Text {
-  [flash_table(tables), protected_table(tables), segment_table(tables), payload_table(tables)].join(
-    "\n"
-  )
+  var text = ""
+  add_table(edit text, [:left, :left, :right, :right, :left], add => flash_rows(tables, add))
+  text.push('\n')
+  add_table(edit text, [:left, :left, :right, :left], add => protected_rows(tables, add))
+  text.push('\n')
+  add_table(edit text, [:left, :left, :right, :right], add => segment_rows(tables, add))
+  text.push('\n')
+
+  // The rows are made twice, and a checksum is too slow for that.
+  checksums = tables.payloads.map(payload => crc.crc32(0, payload.bytes))
+  add_table(edit text, [:right, :right, :left], add => payload_rows(tables, checksums, add))
+  text
 }
 
-fn flash_table(tables: Tables) -> Text {
-  var rows: List<List<Text>> = [["BOARD", "FLASH", "SECTORS", "SECTOR SIZE", "IMAGE OFFSET"]]
+fn flash_rows(tables: Tables, add: fn([Text])) {
+  add(["BOARD", "FLASH", "SECTORS", "SECTOR SIZE", "IMAGE OFFSET"])
   for entry in tables.entries {
     var offset = 0
     for region in entry.board.regions {
       count = region.span.size() / region.sector_size
-      rows.push([
+      add([
         entry.board.name,
         "{region.span}",
         "{count}",
@@ -89,39 +98,31 @@ fn flash_table(tables: Tables) -> Text {
       offset += region.span.size()
     }
   }
-
-  unicode.format_table(rows, [:left, :left, :right, :right])
 }
 
-fn protected_table(tables: Tables) -> Text {
-  var rows: List<List<Text>> = [["BOARD", "PROTECTED", "BYTES", "NAME"]]
+fn protected_rows(tables: Tables, add: fn([Text])) {
+  add(["BOARD", "PROTECTED", "BYTES", "NAME"])
   for entry in tables.entries {
     for area in entry.board.protected {
-      rows.push([entry.board.name, "{area.span}", "{area.span.size()}", area.name])
+      add([entry.board.name, "{area.span}", "{area.span.size()}", area.name])
     }
   }
-
-  unicode.format_table(rows, [:left, :left, :right])
 }
 
-fn segment_table(tables: Tables) -> Text {
-  var rows: List<List<Text>> = [["BOARD", "SEGMENT", "BYTES", "PAYLOAD"]]
+fn segment_rows(tables: Tables, add: fn([Text])) {
+  add(["BOARD", "SEGMENT", "BYTES", "PAYLOAD"])
   for entry in tables.entries {
     for row in entry.rows {
       size = tables.payloads[row.payload_number].size()
       span = Span { start: row.address, end: row.address + size }
-      rows.push([entry.board.name, "{span}", "{size}", "{row.payload_number}"])
+      add([entry.board.name, "{span}", "{size}", "{row.payload_number}"])
     }
   }
-
-  unicode.format_table(rows, [:left, :left, :right, :right])
 }
 
-fn payload_table(tables: Tables) -> Text {
-  var rows: List<List<Text>> = [["PAYLOAD", "BYTES", "CRC-32"]]
+fn payload_rows(tables: Tables, checksums: [u32], add: fn([Text])) {
+  add(["PAYLOAD", "BYTES", "CRC-32"])
   for number, payload in tables.payloads {
-    rows.push(["{number}", "{payload.size()}", Int(crc.crc32(0, payload.bytes)).hex(8)])
+    add(["{number}", "{payload.size()}", Int(checksums[number]).hex(8)])
   }
-
-  unicode.format_table(rows, [:right, :right])
 }
