@@ -54,6 +54,7 @@ class Shape:
     sector_size: int = 4096
     runs: int = 1
     run_size: int = 16
+    copies: int = 0  # of one 1 MiB --piece, which go side by side after the runs
 
     def write_inputs(self):
         """Returns the arguments that `build` takes them by."""
@@ -61,29 +62,47 @@ class Shape:
         data = random.Random(1)
         write_hex((n * step, data.randbytes(self.run_size)) for n in range(self.runs))
 
+        Path("piece").write_bytes(data.randbytes(MIB))
+        end = self.runs * step + self.copies * MIB
+
         # The last sector is left for the protected areas.
-        count = (self.runs * step // self.sector_size + 1) // self.sectors_lines + 1
+        count = (end // self.sector_size + 1) // self.sectors_lines + 1
         size = count * self.sector_size
         lines = [f"sectors {n * size} {count} x {self.sector_size}\n" for n in range(self.sectors_lines)]
         lines += [f"protect {self.sectors_lines * size - 1} 1 trim\n"] * self.protect_lines
         names = [f"b{n}" for n in range(self.boards + self.idle_boards)]
         Path("boards.txt").write_text("".join(f"board {name}\n{''.join(lines)}" for name in names))
-        return ["boards.txt", "--hex", "in.hex", ",".join(names[: self.boards])]
+        listed = ",".join(names[: self.boards])
+        addresses = range(self.runs * step, end, MIB)
+        pieces = [word for at in addresses for word in ("--piece", "piece", str(at), listed)]
+        return ["boards.txt", "--hex", "in.hex", listed, *pieces]
 
 
-def check(shape):
-    """Yields a line for each command that takes too much memory."""
-    peak_of("build", *shape.write_inputs(), "--out", "update.fwu")
+def measure(shape):
+    """Yields each command, its peak, and what README.md allows it."""
+    size = os.path.getsize
+    peak = peak_of("build", *shape.write_inputs(), "--out", "update.fwu")
+    for_update = 16 * MIB + 2 * size("update.fwu")
+    yield "build", peak, for_update + size("in.hex") + 100 * shape.runs
+
     plan = peak_of("plan", "update.fwu", "b0")
+    yield "plan", plan, for_update + 60 * Path("printed").read_bytes().count(b"erase ")
+
     peak = peak_of("show", "update.fwu")
-    allowed = plan + os.path.getsize("printed") + 4 * MIB
-    if peak > allowed:
-        yield f"show took {peak // MIB} MiB, where {allowed // MIB} are allowed, with {shape}"
+    yield "show", peak, plan + size("printed") + 4 * MIB
+
+    peak = peak_of("apply", "update.fwu", "b0", "--blank", "--out", "out")
+    yield "apply", peak, for_update + size("out")
+
+    peak = peak_of("export", "update.fwu", "b0", "--out", "out")
+    yield "export", peak, for_update + size("out") + 100 * (shape.runs + shape.copies)
 
 
 # Each of these has a great many of one thing.
 SHAPES = [
     Shape(boards=10, runs=100_000),
+    Shape(boards=100, runs=100_000),
+    Shape(copies=256),
     Shape(idle_boards=140_000),
     Shape(sectors_lines=270_000, sector_size=16),
     Shape(protect_lines=270_000),
@@ -91,5 +110,10 @@ SHAPES = [
 ]
 
 if __name__ == "__main__":
-    failures = [failure for shape in SHAPES for failure in check(shape)]
+    failures = [
+        f"{command} took {peak // MIB} MiB, where {allowed // MIB} are allowed, with {shape}"
+        for shape in SHAPES
+        for command, peak, allowed in measure(shape)
+        if peak > allowed
+    ]
     assert not failures, "\n".join(failures)
