@@ -58,8 +58,6 @@ The update is refused if that board's sectors differ in FILE, however its lines 
 
 The exit code is 1 for an update that's refused or damaged, 2 for a mistake in the arguments or the input files, and 3 if the output couldn't be written. After a 3, the output is the old file, or the whole new one if only the disk's last sync failed. A command that's killed while it saves may leave a hidden file beside the output, which the next save removes.
 
-Files are held in memory, so allow about twice the size of the update, plus the image. `show` also needs the size of what it prints. `plan` also needs about 60 bytes for each sector that it lists. `--boards` needs the size of its file, and about 100 bytes for each `sectors` or `protect` line. `--hex` needs the size of its file, and about 100 bytes for each line. `export` needs the size of its output, and about 100 bytes for each segment. `--pad` adds the size of the padding, and another 100 bytes or so for each segment.
-
 ## Intel HEX
 `export` writes one board's segments as Intel HEX, for a flash programmer. `build` reads Intel HEX, such as a linker's, with `--hex FILE BOARDS`, which you can repeat and mix with `--piece`:
 
@@ -93,6 +91,27 @@ For a programmer that wants whole write units, give `export` `--pad SIZE`:
 A unit is SIZE bytes that start at a multiple of SIZE. SIZE is written as in the board file, and is a power of two from 1 to 4K. Where the update writes part of a unit, the file has 0xFF at the rest of it, laid out like any other data. Units that it doesn't write to stay out of the file, and `--pad 1` adds nothing.
 
 Padding has to stay in the sectors that the update erases, since a programmer would erase any other sector to write it, and that one may hold calibration. So the export is refused if a unit reaches another sector, or an address that isn't flash. That can't happen if every sector starts and ends at a multiple of SIZE.
+
+## Memory
+Files are held in memory. To size a machine, add up the rows that apply. A piece is a `--piece`, or a run of a HEX file, and it's a segment on each board that gets it.
+
+| For | Allow |
+|-|-|
+| Every command | 16 MiB, and 2.5 times the size of the update |
+| | 40 bytes for each segment on each board, including the boards that you don't ask for |
+| | 150 bytes for each piece |
+| | 400 bytes for each board in the update, and 200 for each of its `sectors` and `protect` lines |
+| A board file or a HEX file that the command reads | Twice its size, and 150 bytes for each line |
+| `build` | 2,500 bytes for each `--piece` or `--hex`, and 100 for each board that it names |
+| `show` | The size of what it prints |
+| `plan` | 1.5 times the size of what it prints, which is about 41 bytes for each sector, segment and protected area |
+| `apply` | The size of the image |
+| `export` | Twice the size of its output, which has about 2.75 characters for each byte of a long run |
+| `--pad` | Another 200 bytes for each piece |
+
+These are upper limits, which were measured on 64-bit Linux with names of up to 30 characters. A command often needs a third less. For example:
+- 100,000 runs of 16 bytes on each of 100 boards make an update of 117 MiB. The table gives `build` 730 MiB, and it takes 495. It gives `plan`, `apply` and `export` about 710, and they take 480. It gives `show` 1,140, and that takes 790.
+- A piece of 1 MiB at 256 addresses makes an update of 1 MiB, which exports as 704 MiB. The table gives `export` 1,430 MiB, and it takes 970.
 
 ## The update file
 Numbers are big-endian. An `address` or a `crc` has 4 bytes, and a `number` has 8. A `list` is a number and then that many items. Names and data are lists of bytes. The CRC-32 is zlib's. It shows damage, and is no signature.
@@ -152,7 +171,8 @@ These are only tested:
 - What each line of a plan says, including its addresses, and the totals.
 - That `show` checks the update as the other commands do, and all that it prints.
 - The error messages, and which exit code a command ends with.
-- That time and memory stay in proportion to the pieces, the board file and the output.
+- That time stays in proportion to the pieces, the board file and the output.
+- The figures in "Memory", and that `show` needs no more than `plan` does and the size of what it prints. test/memory.py measures the built program.
 - That an update file has the layout in "The update file".
 - That the output reaches the disk unchanged, and whole or not at all.
 

@@ -1252,7 +1252,7 @@ test "a command's memory is in proportion to the update and the image" (load: Lo
   files.push(("boards", copy boards.bytes))
 
   // The update holds the piece once. The limit also counts a list's spare room, which is never
-  // touched, and what every command needs to start. So it's above what the README says.
+  // touched, and what every command needs to start.
   for_update = 4 * size + 256 * kib
   var built = List<u8>()
   with_memory(for_update, files, () => {

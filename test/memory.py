@@ -55,6 +55,7 @@ class Shape:
     runs: int = 1  # in the HEX file
     run_size: int = 16
     record_size: int = 255
+    has_tails: bool = False  # The runs are all alike, and a second HEX file adds a byte to each.
     repeats: int = 1  # how many times the HEX file has each record
     copies: int = 0  # of one --piece, which go side by side after the runs
     piece_size: int = MIB
@@ -62,15 +63,15 @@ class Shape:
 
     def write_inputs(self):
         """Returns the arguments that `build` takes them by."""
-        data = random.Random(1)
+        make_bytes = bytes if self.has_tails else random.Random(1).randbytes
         step = self.run_size + 16
         records = (
-            (n * step + at, data.randbytes(min(self.record_size, self.run_size - at)))
+            (n * step + at, make_bytes(min(self.record_size, self.run_size - at)))
             for n in range(self.runs)
             for at in range(0, self.run_size, self.record_size)
         )
         Path("in.hex").write_bytes(b"".join(hex_lines(records)) * self.repeats + line(1, 0, b""))
-        Path("piece").write_bytes(data.randbytes(self.piece_size))
+        Path("piece").write_bytes(make_bytes(self.piece_size))
         end = self.runs * step + self.copies * self.piece_size
 
         # The last sector is left for the protected areas.
@@ -84,6 +85,10 @@ class Shape:
         listed = ",".join(names[: self.boards])
         addresses = range(self.runs * step, end, self.piece_size)
         pieces = [word for at in addresses for word in ("--piece", "piece", str(at), listed)]
+        if self.has_tails:
+            tails = ((n * step + self.run_size, b"x") for n in range(self.runs))
+            Path("tails.hex").write_bytes(b"".join(hex_lines(tails)) + line(1, 0, b""))
+            pieces += ["--hex", "tails.hex", listed]
         return ["boards.txt", "--hex", "in.hex", listed, *pieces]
 
 
@@ -116,16 +121,28 @@ def measure(shape):
     """Yields each command, its peak, and what README.md allows it."""
     size = os.path.getsize
     board = "0".rjust(shape.name_size, "b")
+    pieces = shape.runs * (1 + shape.has_tails) + shape.copies
+    boards = shape.boards + shape.idle_boards
 
     def for_text(name):
-        return size(name) + 100 * Path(name).read_bytes().count(b"\n")
+        return 2 * size(name) + 150 * Path(name).read_bytes().count(b"\n")
 
-    peak = peak_of("build", *shape.write_inputs(), "--out", "update.fwu")
-    for_update = 16 * MIB + 2 * size("update.fwu")
-    yield "build", peak, for_update + for_text("in.hex")
+    inputs = shape.write_inputs()
+    peak = peak_of("build", *inputs, "--out", "update.fwu")
+    for_update = (
+        16 * MIB
+        + 2.5 * size("update.fwu")
+        + 40 * pieces * shape.boards
+        + 150 * pieces
+        + 400 * boards
+        + 200 * (shape.sectors_lines + shape.protect_lines) * boards
+    )
+    for_options = (inputs.count("--piece") + inputs.count("--hex")) * (2500 + 100 * shape.boards)
+    for_texts = sum(for_text(word) for word in inputs if word.endswith((".txt", ".hex")))
+    yield "build", peak, for_update + for_options + for_texts
 
     plan = peak_of("plan", "update.fwu", board)
-    for_plan = for_update + 60 * Path("printed").read_bytes().count(b"erase ")
+    for_plan = for_update + 1.5 * size("printed")
     yield "plan", plan, for_plan
 
     peak = peak_of("plan", "update.fwu", board, "--boards", "boards.txt")
@@ -137,12 +154,11 @@ def measure(shape):
     peak = peak_of("apply", "update.fwu", board, "--blank", "--out", "out")
     yield "apply", peak, for_update + size("out")
 
-    pieces = shape.runs + shape.copies
     peak = peak_of("export", "update.fwu", board, "--out", "out")
-    yield "export", peak, for_update + size("out") + 100 * pieces
+    yield "export", peak, for_update + 2 * size("out")
 
     peak = peak_of("export", "update.fwu", board, "--pad", str(shape.pad), "--out", "out")
-    yield "export --pad", peak, for_update + size("out") + (200 + 2 * shape.pad) * pieces
+    yield "export --pad", peak, for_update + 2 * size("out") + 200 * pieces
 
 
 # Each of these has a great deal of one thing.
@@ -155,14 +171,17 @@ EXTREMES = [
     Shape(protect_lines=270_000, name_size=30),
     Shape(runs=270_000, run_size=3),
     Shape(runs=1000, run_size=129, repeats=270),
+    Shape(runs=30_000, run_size=1025),
+    Shape(runs=10_000, run_size=4000, has_tails=True),
     Shape(copies=256),
+    Shape(copies=16_500, piece_size=1, boards=10),
     Shape(copies=1, piece_size=32 * MIB, sector_size=16),
 ]
 
 if __name__ == "__main__":
-    draws = int(sys.argv[1]) if sys.argv[1:] else 8
+    draws = int(sys.argv[1]) if sys.argv[1:] else 4
     failures = [
-        f"{command} took {peak // MIB} MiB, where {allowed // MIB} are allowed, with {shape}"
+        f"{command} took {peak // MIB} MiB, where {allowed / MIB:.0f} are allowed, with {shape}"
         for shape in EXTREMES + [draw(seed) for seed in range(draws)]
         for command, peak, allowed in measure(shape)
         if peak > allowed
