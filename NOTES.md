@@ -1,7 +1,7 @@
 # Notes
 
 ## Open questions about the spec
-- What should `--pad` do when a unit reaches past the sectors that the update erases? That can happen if a sector is smaller than the unit, or isn't aligned to it. The ticket asks for the whole unit, but the programmer would then erase a sector that isn't in the plan, which may hold calibration, or write outside the flash. Rules 8 and 11 forbid that, so for now the export is refused. Cutting the padding short would be safe too, but would quietly give a unit that isn't whole.
+None.
 
 ## Rules that must always hold
 1. An update never erases a sector that holds a protected byte, so my factory calibration survives.

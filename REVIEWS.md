@@ -1,4 +1,5 @@
 # Reviews
+Nothing in the first two reviews is still open. The memory bugs have been dealt with, and a `--piece` that's named as another format, or a HEX file that mixes bases, is now refused. The owner settled the other questions as the program has them.
 
 ## 2027-01-07, at 78c66ef
 I found no wrong byte, plan or refusal, no lost file and no panic. There's one minor bug, about memory.
