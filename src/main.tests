@@ -36,6 +36,83 @@ fn expect_no_build(arguments: Str, exit_code: u8, message: Str) {
   expect read_file("u") == "old"
 }
 
+test "an update goes through each command, and a later mistake leaves it as it was" with scenarios {
+  with_tool(() => {
+    write_file(
+      "boards.txt",
+      """
+        board a
+        sectors 0x100 2 x 4
+        sectors 0x108 1 x 8
+        sectors 0x200 1 x 4
+        protect 0x104 2 trim
+        board rev-b
+        sectors 0x100 2 x 8
+        board spare
+        sectors 0 1 x 16
+        protect 0 16 keys
+        """,
+    )
+    write_file("boot.bin", "BOOT")
+    write_file("app.bin", "app")
+    write_file("tail.bin", "pp!")
+    write_file("dump.bin", "0123456789abcdefghij")
+    write_file("typo.txt", "board a\nsectors 0x100 2 x 4\nprotect 0x106 4 trim\n")
+    write_file("bad.fwu", "FWUP and then some text")
+
+    expect run_command(
+      "build boards.txt --out u.fwu --piece app.bin 0x10a a,rev-b --piece boot.bin 0x100 a --piece tail.bin 0x10b a --piece boot.bin 0x104 rev-b"
+    ) == CommandResult {}
+    expect_output(
+      "show u.fwu",
+      """
+        BOARD  FLASH                  SECTORS  SECTOR SIZE  IMAGE OFFSET
+        a      0x00000100-0x00000107        2            4  0x00000000
+        a      0x00000108-0x0000010f        1            8  0x00000008
+        a      0x00000200-0x00000203        1            4  0x00000010
+        rev-b  0x00000100-0x0000010f        2            8  0x00000000
+        spare  0x00000000-0x0000000f        1           16  0x00000000
+
+        BOARD  PROTECTED              BYTES  NAME
+        a      0x00000104-0x00000105      2  trim
+        spare  0x00000000-0x0000000f     16  keys
+
+        BOARD  SEGMENT                BYTES  PAYLOAD
+        a      0x00000100-0x00000103      4        0
+        a      0x0000010a-0x0000010c      3        1
+        a      0x0000010b-0x0000010d      3        2
+        rev-b  0x00000104-0x00000107      4        0
+        rev-b  0x0000010a-0x0000010c      3        1
+
+        PAYLOAD  BYTES  CRC-32
+              0      4  70784370
+              1      3  c96e70cf
+              2      3  c8e6d8ea
+        """,
+    )
+
+    expect run_command("apply u.fwu a --before dump.bin --out a.bin") == CommandResult {}
+    expect picture_of("a.bin") == "BOOT4567__app!__ghij"
+
+    built = read_file_bytes("u.fwu")
+    (command, exit_code, words) = each(
+      ("export u.fwu a --pad 8 --out a.hex", 1, "0x00000104"),
+      (
+        "build boards.txt --out u.fwu --piece boot.bin 0x100 rev-b --piece app.bin 0x103 rev-b",
+        1,
+        "disagree",
+      ),
+      ("build boards.txt --out u.fwu --piece app.bin 0x10e a", 1, "0x00000110"),
+      ("build typo.txt --out u.fwu --piece boot.bin 0x100 a", 2, "0x00000108"),
+      ("plan bad.fwu a", 1, "checksum"),
+    )
+
+    answer = run_command(command)
+    expect answer.exit_code == exit_code and answer.stdout == "" and answer.stderr.contains(words)
+    expect read_file_bytes("u.fwu") == built and read_file_bytes("a.hex") is none
+  })
+}
+
 test "build writes an update with each payload once" with scenarios {
   with_tool(() => {
     expect run_command(build_both) == CommandResult {}
