@@ -13,6 +13,7 @@ import ./padding { UnitSize }
 import ./report
 import ./segment { Payload, Segment, are_runs }
 import ./span { address_count, address_text }
+import ./stop { Stop, bad_input, no_such_board, output_lost, refused }
 import ./tables { Pool }
 import ./target { Refusal, Target, spare }
 import ./update { Input, UnknownBoard, Update }
@@ -72,14 +73,6 @@ Apply is cli.Cli {
 Export is cli.Cli {
   boards as "--boards FILE", pad as "--pad SIZE", out as "-o --out FILE"
 }
-
-table Outcome | exit_code: u8 {
-  refused     | 1
-  bad_input   | 2
-  output_lost | 3
-}
-
-data Stop { outcome: Outcome, message: Text }
 
 // Only `save` writes.
 claim never uses files except [files.read, save]
@@ -334,11 +327,6 @@ fn assemble(boards: [Board], inputs: [Input]) -> Update {
   }
 }
 
-fn no_such_board(file: Str, name: Str, known: [Text]) -> Stop {
-  choices = if known.is_empty() { "there are none" } else { "the boards are {known.join(", ")}" }
-  bad_input("{file}: no board is named \"{name}\": {choices}")
-}
-
 // ## Checking an update against today's board file
 
 spec fn suits(target: Target, today: Board) -> Bool {
@@ -380,10 +368,6 @@ fn check_against(file: cli.File, target: Target) -> Board {
 }
 
 // ## Reading
-
-fn refused(reason: Str) -> Stop { Stop { outcome: :refused, message: "refused: {reason}" } }
-
-fn bad_input(message: Str) -> Stop { Stop { outcome: :bad_input, message } }
 
 fn read_boards(file: cli.File) -> List<Board> {
   claim if succeeds { are_named_apart(result) }
@@ -515,7 +499,7 @@ fn print(text: Str) {
   claim if succeeds { io.printed() == text }
 
   io.with_stdout(add => add(text)) catch e {
-    fail Stop { outcome: :output_lost, message: "the output is incomplete: {e.unquoted()}" }
+    fail output_lost("the output is incomplete: {e.unquoted()}")
   }
 }
 
@@ -534,7 +518,5 @@ fn save(out: Path, bytes: [u8]) {
   claim if succeeds { io.save_or_print returned _ }
   claim never uses files except [io.save_or_print]
 
-  io.save_or_print(out, add => add(bytes)) catch e {
-    fail Stop { outcome: :output_lost, message: e.unquoted() }
-  }
+  io.save_or_print(out, add => add(bytes)) catch e { fail output_lost(e.unquoted()) }
 }
