@@ -10,6 +10,7 @@ import ./hex_file
 import ./image
 import ./numbers
 import ./padding { UnitSize }
+import ./piece_name
 import ./report
 import ./segment { Payload, Segment, are_runs }
 import ./span { address_count, address_text }
@@ -147,7 +148,10 @@ fn build(boards_file: cli.File, options: Build) {
     fail bad_input("--piece or --hex is needed (see --help)")
   }
 
-  for (file, _, _) in options.pieces { check_piece_name(file.text()) }
+  for (file, _, _) in options.pieces {
+    name = file.text()
+    piece_name.check(name) catch format { fail bad_input("{name}: {format.message}") }
+  }
 
   out = options.out.path()
   protect_input(boards_file, out)
@@ -169,27 +173,7 @@ fn build(boards_file: cli.File, options: Build) {
 }
 
 spec fn are_named_as_raw(pieces: Pieces) -> Bool {
-  endings = [
-    ".hex", ".ihex", ".ihx", ".elf", ".axf", ".srec", ".s19", ".s28", ".s37", ".mot", ".fwu",
-  ]
-  every piece in pieces {
-    every ending in endings { not piece.0.text().ends_with_no_case_ascii(ending) }
-  }
-}
-
-// Only the name counts, so that such a file can still be flashed on purpose, as app.elf.bin.
-fn check_piece_name(name: Str) {
-  if ends_with_any(name, [".hex", ".ihex", ".ihx"]) {
-    fail bad_input("{name}: --piece would flash this as text: use --hex FILE BOARDS for Intel HEX")
-  }
-
-  if ends_with_any(name, [".elf", ".axf", ".srec", ".s19", ".s28", ".s37", ".mot", ".fwu"]) {
-    fail bad_input("{name}: --piece needs a raw binary, and this is named as another format")
-  }
-}
-
-fn ends_with_any(name: Str, endings: [Str]) -> Bool {
-  endings.any(ending => name.ends_with_no_case_ascii(ending))
+  every piece in pieces { piece_name.is_raw(piece.0.text()) }
 }
 
 fn plan(file: cli.File, board: Str, options: Plan) {
