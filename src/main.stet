@@ -2,21 +2,21 @@
 import cli
 import io
 import system
-import ./board { Board, are_named_apart, have_same_sectors }
+import ./board { Board, are_named_apart }
 import ./board_file
-import ./erasing { is_erased }
 import ./hex_export
 import ./hex_file
 import ./image
 import ./numbers
 import ./padding { UnitSize }
 import ./piece_name
+import ./recheck
 import ./report
 import ./segment { Payload, Segment, are_runs }
 import ./span { address_count, address_text }
 import ./stop { Stop, bad_input, no_such_board, output_lost, refused }
 import ./tables { Pool }
-import ./target { Refusal, Target, spare }
+import ./target { Refusal, Target }
 import ./update { Input, UnknownBoard, Update }
 import ./update_file { Loaded }
 
@@ -313,13 +313,9 @@ fn assemble(boards: [Board], inputs: [Input]) -> Update {
 
 // ## Checking an update against today's board file
 
-spec fn suits(target: Target, today: Board) -> Bool {
-  have_same_sectors(target.board, today) and spare(target.board, target.segments, today.protected)
-}
-
 spec fn passes(target: Target, boards_file: cli.File?) -> Bool {
   if boards_file is some(file) {
-    last read_board(file, target.board.name) returned today and suits(target, today)
+    last read_board(file, target.board.name) returned today and recheck.suits(target, today)
   }
 }
 
@@ -328,24 +324,13 @@ fn check_against(file: cli.File, target: Target) -> Board {
   claim succeeds == passes(target, file)
   claim if succeeds { last read_board(file, target.board.name) returned result }
 
-  // Whatever the rules say, no byte that the file protects is in the plan, or is erased on a board
-  // that has the file's sectors.
-  claim if succeeds {
-    every area in result.protected {
-      every address in area.span.start..area.span.end {
-        not target.erase_plan().any(sector => sector.has(address))
-          and not is_erased(result, target.segments, address)
-      }
-    }
-  }
-
   today = read_board(file, target.board.name)
-  if not target.board.has_same_sectors(today) {
-    fail refused("board {today.name}: its sectors differ between the update and {file.text()}")
-  }
-
-  target.check_spares(today.protected) catch refusal {
-    fail refused("{refusal} (see {file.text()})")
+  recheck.check(target, today) catch mismatch {
+    fail refused(match mismatch {
+      :other_sectors =>
+        "board {today.name}: its sectors differ between the update and {file.text()}"
+      :unsafe(refusal) => "{refusal} (see {file.text()})"
+    })
   }
 
   today
