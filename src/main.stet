@@ -8,6 +8,7 @@ import ./hex_export
 import ./hex_file
 import ./image
 import ./numbers
+import ./options { Apply, Build, Command, Export, HexFiles, Pieces, Plan }
 import ./padding { UnitSize }
 import ./piece_name
 import ./recheck
@@ -19,61 +20,6 @@ import ./tables { Pool }
 import ./target { Refusal, Target }
 import ./update { Input, UnknownBoard, Update }
 import ./update_file { Loaded }
-
-// Builds one firmware update for several boards, and shows what it would do to each.
-type Command =
-  | build(board_file: cli.File, Build)  // assemble pieces into an update
-  | show(update: cli.File)  // check an update, and list its boards, segments and payloads
-  | plan(update: cli.File, board: Text, Plan)  // print the sectors that a board has to erase
-  | apply(update: cli.File, board: Text, Apply)  // write the flash image that the update leaves
-  | export(update: cli.File, board: Text, Export)  // write a board's segments as Intel HEX
-
-data Build {
-  pieces: Pieces,       // put FILE at ADDRESS on BOARDS, such as rev-a,rev-b
-  hex_files: HexFiles,  // put the bytes of an Intel HEX file on BOARDS, at its own addresses
-  out: cli.File,        // where to write the update
-}
-
-type Pieces = List<(cli.File, Text, Text)>
-type HexFiles = List<(cli.File, Text)>
-
-data Plan {
-  boards: cli.File?,  // check the update against this board file too
-}
-
-data Apply {
-  boards: cli.File?,  // check the update against this board file too
-  before: cli.File?,  // an image of the flash before the update
-  blank: Bool,        // start from blank flash, even where the board has protected areas
-  out: cli.File,      // where to write the image
-}
-
-data Export {
-  boards: cli.File?,  // check the update against this board file too
-  pad: PadWord?,      // fill the rest of each written unit of SIZE bytes with 0xFF
-  out: cli.File,      // where to write the HEX file
-}
-
-type PadWord = Text
-  where padding.parse_unit(it) is not none, "has to be a power of two from 1 to 4K"
-
-Command is cli.Cli
-
-Build is cli.Cli {
-  pieces as "-p --piece FILE ADDRESS BOARDS",
-  hex_files as "--hex FILE BOARDS",
-  out as "-o --out UPDATE"
-}
-
-Plan is cli.Cli { boards as "--boards FILE" }
-
-Apply is cli.Cli {
-  boards as "--boards FILE", before as "-b --before IMAGE", out as "-o --out IMAGE"
-}
-
-Export is cli.Cli {
-  boards as "--boards FILE", pad as "--pad SIZE", out as "-o --out FILE"
-}
 
 // Only `save` writes.
 claim never uses files except [files.read, save]
@@ -288,11 +234,6 @@ fn export(file: cli.File, board: Str, options: Export) {
   if options.boards is some(boards_file) { _ = check_against(boards_file, target) }
   text = hex_export.encode(target, options.unit()) catch spill { fail refused("{spill}") }
   save(out, text)
-}
-
-fn Export.unit(self) -> UnitSize {
-  word = @pad else return 1
-  padding.parse_unit(word) else panic("a PadWord is a unit's size")
 }
 
 fn assemble(boards: [Board], inputs: [Input]) -> Update {

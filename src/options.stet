@@ -1,0 +1,63 @@
+// The commands and their options. The comments on the types' cases and fields are the --help.
+import cli
+import ./padding { UnitSize }
+
+// Builds one firmware update for several boards, and shows what it would do to each.
+pub type Command =
+  | build(board_file: cli.File, Build)  // assemble pieces into an update
+  | show(update: cli.File)  // check an update, and list its boards, segments and payloads
+  | plan(update: cli.File, board: Text, Plan)  // print the sectors that a board has to erase
+  | apply(update: cli.File, board: Text, Apply)  // write the flash image that the update leaves
+  | export(update: cli.File, board: Text, Export)  // write a board's segments as Intel HEX
+
+pub data Build {
+  pieces: Pieces,       // put FILE at ADDRESS on BOARDS, such as rev-a,rev-b
+  hex_files: HexFiles,  // put the bytes of an Intel HEX file on BOARDS, at its own addresses
+  out: cli.File,        // where to write the update
+}
+
+pub type Pieces = List<(cli.File, Text, Text)>
+pub type HexFiles = List<(cli.File, Text)>
+
+pub data Plan {
+  boards: cli.File?,  // check the update against this board file too
+}
+
+pub data Apply {
+  boards: cli.File?,  // check the update against this board file too
+  before: cli.File?,  // an image of the flash before the update
+  blank: Bool,        // start from blank flash, even where the board has protected areas
+  out: cli.File,      // where to write the image
+}
+
+pub data Export {
+  boards: cli.File?,  // check the update against this board file too
+  pad: PadWord?,      // fill the rest of each written unit of SIZE bytes with 0xFF
+  out: cli.File,      // where to write the HEX file
+}
+
+pub type PadWord = Text
+  where padding.parse_unit(it) is not none, "has to be a power of two from 1 to 4K"
+
+pub Command is cli.Cli
+
+pub Build is cli.Cli {
+  pieces as "-p --piece FILE ADDRESS BOARDS",
+  hex_files as "--hex FILE BOARDS",
+  out as "-o --out UPDATE"
+}
+
+pub Plan is cli.Cli { boards as "--boards FILE" }
+
+pub Apply is cli.Cli {
+  boards as "--boards FILE", before as "-b --before IMAGE", out as "-o --out IMAGE"
+}
+
+pub Export is cli.Cli {
+  boards as "--boards FILE", pad as "--pad SIZE", out as "-o --out FILE"
+}
+
+pub fn Export.unit(self) -> UnitSize {
+  word = @pad else return 1
+  padding.parse_unit(word) else panic("a PadWord is a unit's size")
+}
