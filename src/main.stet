@@ -8,7 +8,7 @@ import ./hex_export
 import ./hex_file
 import ./image
 import ./numbers
-import ./options { Apply, Build, Command, Export, HexFiles, Pieces, Plan }
+import ./options { Apply, Build, Command, Export, HexOption, PieceOption, Plan }
 import ./padding { UnitSize }
 import ./piece_name
 import ./recheck
@@ -94,23 +94,23 @@ fn build(boards_file: cli.File, options: Build) {
     fail bad_input("--piece or --hex is needed (see --help)")
   }
 
-  for (file, _, _) in options.pieces {
-    name = file.text()
+  for piece in options.pieces {
+    name = piece.file.text()
     piece_name.check(name) catch format { fail bad_input("{name}: {format.message}") }
   }
 
   out = options.out.path()
   protect_input(boards_file, out)
-  for i, (file, _, _) in options.pieces {
-    invariant every piece in options.pieces[..i] { is_apart(piece.0.path(), out) }
+  for i, piece in options.pieces {
+    invariant every each in options.pieces[..i] { is_apart(each.file.path(), out) }
 
-    protect_input(file, out)
+    protect_input(piece.file, out)
   }
 
-  for i, (file, _) in options.hex_files {
-    invariant every hex in options.hex_files[..i] { is_apart(hex.0.path(), out) }
+  for i, hex in options.hex_files {
+    invariant every each in options.hex_files[..i] { is_apart(each.file.path(), out) }
 
-    protect_input(file, out)
+    protect_input(hex.file, out)
   }
 
   boards = read_boards(boards_file)
@@ -118,8 +118,8 @@ fn build(boards_file: cli.File, options: Build) {
   save(out, update_file.encode(assemble(boards, inputs)))
 }
 
-spec fn are_named_as_raw(pieces: Pieces) -> Bool {
-  every piece in pieces { piece_name.is_raw(piece.0.text()) }
+spec fn are_named_as_raw(pieces: [PieceOption]) -> Bool {
+  every piece in pieces { piece_name.is_raw(piece.file.text()) }
 }
 
 fn plan(file: cli.File, board: Str, options: Plan) {
@@ -302,47 +302,47 @@ fn read_board(file: cli.File, name: Str) -> Board {
     else fail no_such_board(file.text(), name, boards.map(board => board.name))
 }
 
-spec fn is_piece_from(piece: Input, file: cli.File, address_word: Str, board_names: Str) -> Bool {
-  piece.segments is [segment]
-    and numbers.parse_address(address_word) == segment.address
-    and piece.boards.map(name => name.bytes) == board_names.parts(',')
+spec fn is_piece_from(input: Input, piece: PieceOption) -> Bool {
+  input.segments is [segment]
+    and numbers.parse_address(piece.address) == segment.address
+    and input.boards.map(name => name.bytes) == piece.boards.parts(',')
     and any io.read(path, _) returned bytes {
-      path == file.path() and bytes == segment.payload.bytes
+      path == piece.file.path() and bytes == segment.payload.bytes
     }
 }
 
-spec fn is_hex_from(input: Input, file: cli.File, board_names: Str) -> Bool {
+spec fn is_hex_from(input: Input, hex: HexOption) -> Bool {
   are_runs(input.segments)
-    and input.boards.map(name => name.bytes) == board_names.parts(',')
+    and input.boards.map(name => name.bytes) == hex.boards.parts(',')
     and any io.read(path, _) returned text {
-      path == file.path()
+      path == hex.file.path()
         and hex_file.describe(text.line_list(), input.segments)
         and hex_file.are_unambiguous(text.line_list())
     }
 }
 
 // The pieces come first, since segments at one address keep this order.
-fn read_inputs(pieces: Pieces, hex_files: HexFiles) -> List<Input> {
+fn read_inputs(pieces: [PieceOption], hex_files: [HexOption]) -> List<Input> {
   claim if succeeds {
     result.size == pieces.size + hex_files.size
-      and every i, piece in pieces { is_piece_from(result[i], piece.0, piece.1, piece.2) }
-      and every i, hex in hex_files { is_hex_from(result[pieces.size + i], hex.0, hex.1) }
+      and every i, piece in pieces { is_piece_from(result[i], piece) }
+      and every i, hex in hex_files { is_hex_from(result[pieces.size + i], hex) }
   }
 
   var pool = Pool()
-  var inputs = pieces.map(((file, address, names)) => read_piece(file, address, names, edit pool))
-  inputs.append(hex_files.map(((file, names)) => read_hex(file, names, edit pool)))
+  var inputs = pieces.map(piece => read_piece(piece, edit pool))
+  inputs.append(hex_files.map(hex => read_hex(hex, edit pool)))
   inputs
 }
 
-fn read_piece(file: cli.File, address_word: Str, board_names: Str, edit pool: Pool) -> Input {
-  claim if succeeds { is_piece_from(result, file, address_word, board_names) }
+fn read_piece(piece: PieceOption, edit pool: Pool) -> Input {
+  claim if succeeds { is_piece_from(result, piece) }
 
-  name = file.text()
-  address = numbers.parse_address(address_word)
+  name = piece.file.text()
+  address = numbers.parse_address(piece.address)
     else fail bad_input("{name}: {board_file.LineProblem.bad_address.message}")
 
-  bytes = io.read(file.path(), max_bytes: address_count - address) catch e {
+  bytes = io.read(piece.file.path(), max_bytes: address_count - address) catch e {
     if e.reason is not :too_large { fail bad_input(e.unquoted()) }
     fail bad_input("{name}: from {address_text(address)}, it runs past the last address")
   }
@@ -351,17 +351,17 @@ fn read_piece(file: cli.File, address_word: Str, board_names: Str, edit pool: Po
   if bytes.is_empty() { fail bad_input("{name}: it's empty") }
   payload = pool.share(Payload.of(bytes))
   segment = Segment.of(address, payload) else panic("the read was limited to what fits")
-  Input { name, segments: [segment], boards: board_names.split(',').map(each => copy each) }
+  Input { name, segments: [segment], boards: piece.boards.split(',').map(each => copy each) }
 }
 
-fn read_hex(file: cli.File, board_names: Str, edit pool: Pool) -> Input {
-  claim if succeeds { is_hex_from(result, file, board_names) }
+fn read_hex(hex: HexOption, edit pool: Pool) -> Input {
+  claim if succeeds { is_hex_from(result, hex) }
 
-  name = file.text()
-  text = io.read(file.path()) catch e { fail bad_input(e.unquoted()) }
+  name = hex.file.text()
+  text = io.read(hex.file.path()) catch e { fail bad_input(e.unquoted()) }
   runs = hex_file.parse(text) catch mistake { fail bad_input("{name}: {mistake}") }
   segments = runs.map(run => Segment { address: run.address, payload: pool.share(run.payload) })
-  Input { name, segments, boards: board_names.split(',').map(each => copy each), is_hex: true }
+  Input { name, segments, boards: hex.boards.split(',').map(each => copy each), is_hex: true }
 }
 
 fn read_update(file: cli.File) -> Loaded {

@@ -11,13 +11,32 @@ pub type Command =
   | export(update: cli.File, board: Text, Export)  // write a board's segments as Intel HEX
 
 pub data Build {
-  pieces: Pieces,       // put FILE at ADDRESS on BOARDS, such as rev-a,rev-b
-  hex_files: HexFiles,  // put the bytes of an Intel HEX file on BOARDS, at its own addresses
-  out: cli.File,        // where to write the update
+  pieces: List<PieceOption>,   // put FILE at ADDRESS on BOARDS, such as rev-a,rev-b
+  hex_files: List<HexOption>,  // put the bytes of an Intel HEX file on BOARDS, at its own addresses
+  out: cli.File,               // where to write the update
 }
 
-pub type Pieces = List<(cli.File, Text, Text)>
-pub type HexFiles = List<(cli.File, Text)>
+pub data PieceOption { file: cli.File, address: Text, boards: Text }
+pub data HexOption { file: cli.File, boards: Text }
+
+// std/cli reads an option with several arguments as a tuple, and not as a record.
+pub PieceOption is StandIn {
+  fn stand_in(self) -> (cli.File, Text, Text) { (@file, @address, @boards) }
+
+  fn from_stand_in(take words: (cli.File, Text, Text)) -> PieceOption? {
+    (file, address, boards) = take words
+    PieceOption { file, address, boards }
+  }
+}
+
+pub HexOption is StandIn {
+  fn stand_in(self) -> (cli.File, Text) { (@file, @boards) }
+
+  fn from_stand_in(take words: (cli.File, Text)) -> HexOption? {
+    (file, boards) = take words
+    HexOption { file, boards }
+  }
+}
 
 pub data Plan {
   boards: cli.File?,  // check the update against this board file too
