@@ -9,7 +9,7 @@ import ./hex_file
 import ./image
 import ./numbers
 import ./options { Apply, Build, Command, Export, HexOption, PieceOption, Plan }
-import ./padding { UnitSize }
+import ./padding
 import ./piece_name
 import ./recheck
 import ./report
@@ -211,9 +211,8 @@ fn export(file: cli.File, board: Str, options: Export) {
   // that was asked for. That stays in the sectors that the update erases.
   claim before save(_, text) {
     last read_target(file, board) returned target
-      and if options.pad is some(word) {
-        numbers.parse_size(word) is some(size)
-          and UnitSize.of(size) is some(unit)
+      and if options.pad is some(pad) {
+        pad.unit is some(unit)
           and hex_export.describe_padded(text.line_list(), target.segments, unit)
           and padding.are_units_erased(target, unit)
       } else {
@@ -232,7 +231,8 @@ fn export(file: cli.File, board: Str, options: Export) {
 
   target = read_target(file, board)
   if options.boards is some(boards_file) { _ = check_against(boards_file, target) }
-  text = hex_export.encode(target, options.unit()) catch spill { fail refused("{spill}") }
+  unit = options.pad?.unit else 1
+  text = hex_export.encode(target, unit) catch spill { fail refused("{spill}") }
   save(out, text)
 }
 

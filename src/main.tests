@@ -1170,9 +1170,9 @@ test "a bad --pad is a mistake, even if the update would be refused" with scenar
   with_unaligned_update(() => {
     for size in [" 12", " 0", " 3K", " 8K", " 1M", " 08", " 4k", " -8", "=-x", " page", "="] {
       for file in ["u.fwu", "app.bin"] {
-        answer = run_command("export {file} a --pad{size} --out u")
-        expect answer.exit_code == 2 and answer.stdout == "" and read_file("u") == "old"
-        expect answer.stderr.contains("--pad") and answer.stderr.contains("power of two")
+        expect run_command("export {file} a --pad{size} --out u")
+          == stopped(2, "--pad: has to be a power of two from 1 to 4K (see --help)")
+        expect read_file("u") == "old"
       }
     }
 

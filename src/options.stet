@@ -1,5 +1,6 @@
 // The commands and their options. The comments on the types' cases and fields are the --help.
 import cli
+import ./numbers
 import ./padding { UnitSize }
 
 // Builds one firmware update for several boards, and shows what it would do to each.
@@ -51,12 +52,26 @@ pub data Apply {
 
 pub data Export {
   boards: cli.File?,  // check the update against this board file too
-  pad: PadWord?,      // fill the rest of each written unit of SIZE bytes with 0xFF
+  pad: Pad?,          // fill the rest of each written unit of SIZE bytes with 0xFF
   out: cli.File,      // where to write the HEX file
 }
 
-pub type PadWord = Text
-  where padding.parse_unit(it) is not none, "has to be a power of two from 1 to 4K"
+// The word after --pad is parsed as it's read. A bad one is refused by this `where`, and not by
+// `read`, since std/cli would word that refusal differently.
+pub type Pad = ParsedUnit where it.unit is not none, "has to be a power of two from 1 to 4K"
+
+pub data ParsedUnit { word: Text, unit: UnitSize? }
+
+pub ParsedUnit is Shown, FromText {
+  fn text(self) -> Text { @word }
+
+  fn read(word: Str) -> ParsedUnit? {
+    claim result is some(parsed)
+      and if parsed.unit is some(unit) { numbers.parse_size(word) == unit }
+
+    ParsedUnit { word, unit: padding.parse_unit(word) }
+  }
+}
 
 pub Command is cli.Cli
 
@@ -74,9 +89,4 @@ pub Apply is cli.Cli {
 
 pub Export is cli.Cli {
   boards as "--boards FILE", pad as "--pad SIZE", out as "-o --out FILE"
-}
-
-pub fn Export.unit(self) -> UnitSize {
-  word = @pad else return 1
-  padding.parse_unit(word) else panic("a PadWord is a unit's size")
 }
