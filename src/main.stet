@@ -131,8 +131,7 @@ fn plan(file: cli.File, board: Str, options: Plan) {
       and passes(target, options.boards)
   }
 
-  target = read_target(file, board)
-  if options.boards is some(boards_file) { _ = check_against(boards_file, target) }
+  target = read_checked(file, board, options.boards).target
   print(report.plan(target))
 }
 
@@ -177,8 +176,7 @@ fn apply(file: cli.File, board: Str, options: Apply) {
   if options.boards is some(boards_file) { protect_input(boards_file, out) }
   if options.before is some(dump) { protect_input(dump, out) }
 
-  target = read_target(file, board)
-  today = options.boards.map(boards_file => check_against(boards_file, target))
+  Checked { target, today } = read_checked(file, board, options.boards)
   if options.before is none and not options.blank {
     check_unprotected(target.board)
     if today is some(todays_board) { check_unprotected(todays_board) }
@@ -229,8 +227,7 @@ fn export(file: cli.File, board: Str, options: Export) {
   protect_input(file, out)
   if options.boards is some(boards_file) { protect_input(boards_file, out) }
 
-  target = read_target(file, board)
-  if options.boards is some(boards_file) { _ = check_against(boards_file, target) }
+  target = read_checked(file, board, options.boards).target
   unit = options.pad?.unit else 1
   text = hex_export.encode(target, unit) catch spill { fail refused("{spill}") }
   save(out, text)
@@ -258,6 +255,16 @@ spec fn passes(target: Target, boards_file: cli.File?) -> Bool {
   if boards_file is some(file) {
     last read_board(file, target.board.name) returned today and recheck.suits(target, today)
   }
+}
+
+// `today` is the target's board as the --boards file describes it, if there is that file.
+data Checked { target: Target, today: Board? }
+
+// Reads one board's share of an update, and checks it against any --boards file.
+fn read_checked(file: cli.File, board: Str, boards_file: cli.File?) -> Checked {
+  target = read_target(file, board)
+  today = boards_file.map(given => check_against(given, target))
+  Checked { target, today }
 }
 
 // Returns the target's board as the file describes it.
