@@ -100,18 +100,7 @@ fn build(boards_file: cli.File, options: Build) {
   }
 
   out = options.out.path()
-  protect_input(boards_file, out)
-  for i, piece in options.pieces {
-    invariant every each in options.pieces[..i] { is_apart(each.file.path(), out) }
-
-    protect_input(piece.file, out)
-  }
-
-  for i, hex in options.hex_files {
-    invariant every each in options.hex_files[..i] { is_apart(each.file.path(), out) }
-
-    protect_input(hex.file, out)
-  }
+  check_no_overwrite(options.inputs(boards_file), out)
 
   boards = read_boards(boards_file)
   inputs = read_inputs(options.pieces, options.hex_files)
@@ -172,9 +161,7 @@ fn apply(file: cli.File, board: Str, options: Apply) {
   }
 
   out = options.out.path()
-  protect_input(file, out)
-  if options.boards is some(boards_file) { protect_input(boards_file, out) }
-  if options.before is some(dump) { protect_input(dump, out) }
+  check_no_overwrite(options.inputs(file), out)
 
   Checked { target, today } = read_checked(file, board, options.boards)
   if options.before is none and not options.blank {
@@ -224,8 +211,7 @@ fn export(file: cli.File, board: Str, options: Export) {
   }
 
   out = options.out.path()
-  protect_input(file, out)
-  if options.boards is some(boards_file) { protect_input(boards_file, out) }
+  check_no_overwrite(options.inputs(file), out)
 
   target = read_checked(file, board, options.boards).target
   unit = options.pad?.unit else 1
@@ -422,10 +408,19 @@ fn print(text: Str) {
 
 spec fn is_apart(input: Path, out: Path) -> Bool { io.is_same_file(input, out) returned false }
 
-fn protect_input(input: cli.File, out: Path) {
-  is_same = io.is_same_file(input.path(), out) catch e { fail bad_input(e.unquoted()) }
-  if is_same {
-    fail bad_input("{input.text()}: --out would overwrite this input")
+// Stops at the first input that's the same file as `out`, under any name.
+fn check_no_overwrite(inputs: [cli.File], out: Path) {
+  claim if succeeds {
+    every input in inputs { is_apart(input.path(), out) }
+  }
+
+  for i, input in inputs {
+    invariant every earlier in inputs[..i] { is_apart(earlier.path(), out) }
+
+    is_same = io.is_same_file(input.path(), out) catch e { fail bad_input(e.unquoted()) }
+    if is_same {
+      fail bad_input("{input.text()}: --out would overwrite this input")
+    }
   }
 }
 

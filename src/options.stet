@@ -90,3 +90,20 @@ pub Apply is cli.Cli {
 pub Export is cli.Cli {
   boards as "--boards FILE", pad as "--pad SIZE", out as "-o --out FILE"
 }
+
+// ## The files that a command reads
+
+pub fn Build.inputs(self, board_file: cli.File) -> List<cli.File> {
+  [board_file] + @pieces.map(piece => piece.file) + @hex_files.map(hex => hex.file)
+}
+
+pub fn Apply.inputs(self, update: cli.File) -> List<cli.File> {
+  var files: List<cli.File> = [update]
+  if @boards is some(file) { files.push(file) }
+  if @before is some(file) { files.push(file) }
+  files
+}
+
+pub fn Export.inputs(self, update: cli.File) -> List<cli.File> {
+  if @boards is some(file) { [update, file] } else { [update] }
+}
