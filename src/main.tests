@@ -26,14 +26,13 @@ fn with_tool(scene: fn()) {
   scenarios.run(main, autostart: false, files: files.map(x => (x.0, x.1.bytes)), scene)
 }
 
-fn stopped(exit_code: u8, message: Str) -> CommandResult {
-  CommandResult { exit_code, stderr: "fwimage: {message}\n" }
-}
+fn all_files() -> Map<Text, List<u8>> { scenarios.main_host().edit_disk(disk => copy disk.files) }
 
-// Expects `build` to stop with this message, and to leave the earlier update as it was.
-fn expect_no_build(arguments: Str, exit_code: u8, message: Str) {
-  expect run_command("build {arguments} -o u") == stopped(exit_code, message)
-  expect read_file("u") == "old"
+// Expects the command to stop with this message, to print no plan, and to change no file.
+fn expect_stop(command: Str, exit_code: u8, message: Str) {
+  before = all_files()
+  expect run_command(command) == CommandResult { exit_code, stderr: "fwimage: {message}\n" }
+  expect all_files() == before
 }
 
 test "an update goes through each command, and a later mistake leaves it as it was" with scenarios {
@@ -123,18 +122,18 @@ test "build writes an update with each payload once" with scenarios {
 
 test "a refusal names the board, the place and the pieces" with scenarios {
   with_tool(() => {
-    expect_no_build(
-      "boards -p app 0x108 rev-a -p boot 0x101 rev-b,rev-a",
+    expect_stop(
+      "build boards -p app 0x108 rev-a -p boot 0x101 rev-b,rev-a -o u",
       1,
       "refused: board rev-a: erasing sector 0x00000104-0x00000107 would destroy trim at 0x00000107-0x00000107 (see boot)",
     )
-    expect_no_build(
-      "boards -p boot 0x100 rev-b -p app 0x103 rev-b -p app 0x101 rev-a",
+    expect_stop(
+      "build boards -p boot 0x100 rev-b -p app 0x103 rev-b -p app 0x101 rev-a -o u",
       1,
       "refused: board rev-b: pieces disagree about the byte at 0x00000103 (see boot, app)",
     )
-    expect_no_build(
-      "boards -p app 0x10e rev-b",
+    expect_stop(
+      "build boards -p app 0x10e rev-b -o u",
       1,
       "refused: board rev-b: 0x00000110 isn't in any sector (see app)",
     )
@@ -144,23 +143,31 @@ test "a refusal names the board, the place and the pieces" with scenarios {
 test "a mistake in a piece or the board file stops the build" with scenarios {
   with_tool(() => {
     known = "the boards are rev-a, rev-b"
-    expect_no_build("boards -p app 0x100 rev-c", 2, "app: no board is named \"rev-c\": {known}")
-    expect_no_build("boards -p app 0x100 ''", 2, "app: no board is named \"\": {known}")
-    expect_no_build("empty -p app 0x100 a", 2, "app: no board is named \"a\": there are none")
-    expect_no_build("boards -p empty 0x100 rev-a", 2, "empty: it's empty")
-    expect_no_build("boards -p gone 0x100 rev-a", 2, "gone: no such file or folder")
-    expect_no_build(
-      "boards -p app 0100 rev-a",
+    expect_stop(
+      "build boards -p app 0x100 rev-c -o u",
+      2,
+      "app: no board is named \"rev-c\": {known}",
+    )
+    expect_stop("build boards -p app 0x100 '' -o u", 2, "app: no board is named \"\": {known}")
+    expect_stop(
+      "build empty -p app 0x100 a -o u",
+      2,
+      "app: no board is named \"a\": there are none",
+    )
+    expect_stop("build boards -p empty 0x100 rev-a -o u", 2, "empty: it's empty")
+    expect_stop("build boards -p gone 0x100 rev-a -o u", 2, "gone: no such file or folder")
+    expect_stop(
+      "build boards -p app 0100 rev-a -o u",
       2,
       "app: expected an address from 0 to 0xffffffff, such as 0x08000000",
     )
-    expect_no_build(
-      "boards -p app 0xfffffffe rev-a",
+    expect_stop(
+      "build boards -p app 0xfffffffe rev-a -o u",
       2,
       "app: from 0xfffffffe, it runs past the last address",
     )
-    expect_no_build(
-      "app -p app 0x100 rev-a",
+    expect_stop(
+      "build app -p app 0x100 rev-a -o u",
       2,
       "app: line 1: {board_file.LineProblem.unknown_line.message}",
     )
@@ -199,8 +206,8 @@ test "every protect line guards all of its sectors, on its own board alone" with
 test "a comment that ends in a lone carriage return doesn't hide a protect line" with scenarios {
   with_tool(() => {
     write_file("boards", "board a\nsectors 0 4 x 4 # c\rprotect 0 1 c\n")
-    expect_no_build(
-      "boards -p app 0 a",
+    expect_stop(
+      "build boards -p app 0 a -o u",
       2,
       "boards: line 2: this comment has a line break that isn't LF or CR LF",
     )
@@ -210,15 +217,17 @@ test "a comment that ends in a lone carriage return doesn't hide a protect line"
 test "build doesn't overwrite an input" with scenarios {
   with_tool(() => {
     input = each("boards", "app")
-    expect run_command("build boards -p app 0x100 rev-a -o ./{input}")
-      == stopped(2, "{input}: --out would overwrite this input")
+    expect_stop(
+      "build boards -p app 0x100 rev-a -o ./{input}",
+      2,
+      "{input}: --out would overwrite this input",
+    )
   })
 }
 
 test "an update that can't be saved is reported" with scenarios {
   with_tool(() => {
-    expect run_command("build boards -p app 0x100 rev-a -o gone/u")
-      == stopped(3, "gone/u: no such file or folder")
+    expect_stop("build boards -p app 0x100 rev-a -o gone/u", 3, "gone/u: no such file or folder")
   })
 }
 
@@ -291,8 +300,7 @@ test "plan prints one board's erases and writes" with scenarios {
         rev-a erases 2 sectors (12 bytes) and writes 2 segments (7 bytes)
         """,
     )
-    expect run_command("plan u rev")
-      == stopped(2, "u: no board is named \"rev\": the boards are rev-a, rev-b")
+    expect_stop("plan u rev", 2, "u: no board is named \"rev\": the boards are rev-a, rev-b")
   })
 }
 
@@ -347,7 +355,7 @@ test "show and plan list every region, protected area and segment" with scenario
         A erases 2 sectors (20 bytes) and writes 3 segments (10 bytes)
         """,
     )
-    expect run_command("plan u a") == stopped(2, "u: no board is named \"a\": the boards are A")
+    expect_stop("plan u a", 2, "u: no board is named \"a\": the boards are A")
   })
 }
 
@@ -364,13 +372,16 @@ test "a board with no pieces has nothing to do" with scenarios {
 test "a file that isn't a whole update is refused" with scenarios {
   with_tool(() => {
     command = each("show u", "plan u rev-a", "apply u rev-a -o image", "export u rev-a -o image")
-    expect run_command(command) == stopped(1, "refused: u: it isn't an update file")
+    expect_stop(command, 1, "refused: u: it isn't an update file")
 
     expect run_command(build_both) == CommandResult {}
     file = read_file_bytes("u") else panic("the update was saved")
     write_file("u", file[..file.size - 1])
-    expect run_command(command)
-      == stopped(1, "refused: u: it doesn't match its checksum, so it's damaged or incomplete")
+    expect_stop(
+      command,
+      1,
+      "refused: u: it doesn't match its checksum, so it's damaged or incomplete",
+    )
   })
 }
 
@@ -396,8 +407,11 @@ test "an earlier image has to be the size of the board's flash" with scenarios {
   with_tool(() => {
     expect run_command(build_both) == CommandResult {}
     write_file("dump", "x".repeat(each(0, 15, 17)))
-    expect run_command("apply u rev-a --before dump -o image")
-      == stopped(2, "dump: an image of rev-a has to be 16 bytes")
+    expect_stop(
+      "apply u rev-a --before dump -o image",
+      2,
+      "dump: an image of rev-a has to be 16 bytes",
+    )
     expect read_file_bytes("image") is none
   })
 }
@@ -405,8 +419,7 @@ test "an earlier image has to be the size of the board's flash" with scenarios {
 test "an earlier image that's missing, or is given twice, isn't guessed at" with scenarios {
   with_tool(() => {
     expect run_command(build_both) == CommandResult {}
-    expect run_command("apply u rev-a --before dump -o image")
-      == stopped(2, "dump: no such file or folder")
+    expect_stop("apply u rev-a --before dump -o image", 2, "dump: no such file or folder")
 
     write_file("dump", "0123456789abcdef")
     expect run_command("apply u rev-a --before boot --before dump -o image").exit_code == 2
@@ -417,8 +430,11 @@ test "an earlier image that's missing, or is given twice, isn't guessed at" with
 test "apply doesn't overwrite an input" with scenarios {
   with_tool(() => {
     input = each("u", "boot")
-    expect run_command("apply u rev-a --before boot -o {input}")
-      == stopped(2, "{input}: --out would overwrite this input")
+    expect_stop(
+      "apply u rev-a --before boot -o {input}",
+      2,
+      "{input}: --out would overwrite this input",
+    )
   })
 }
 
@@ -501,14 +517,6 @@ fn with_old_update(scene: fn()) {
     expect run_command("build old.txt --out old.fwu --piece app.bin 0x100e a,b") == CommandResult {}
     scene()
   })
-}
-
-// Expects the command to stop with this message, to print no plan, and to change no file.
-fn expect_stop(command: Str, exit_code: u8, message: Str) {
-  names = ["old.fwu", "today.txt", "image"]
-  contents = names.map(name => read_file_bytes(name))
-  expect run_command(command) == stopped(exit_code, message)
-  expect names.map(name => read_file_bytes(name)) == contents
 }
 
 fn expect_all_stop(arguments: Str, exit_code: u8, message: Str) {
@@ -806,7 +814,7 @@ test "a mistake in a HEX file stops the build, and names the file" with scenario
     )
 
     write_file("bad.hex", text)
-    expect_no_build("boards.txt --hex fw.hex b --hex bad.hex a", 2, "bad.hex: {message}")
+    expect_stop("build boards.txt --hex fw.hex b --hex bad.hex a -o u", 2, "bad.hex: {message}")
   })
 }
 
@@ -821,8 +829,8 @@ test "a HEX file that mixes two kinds of base is refused" with scenarios {
 
     write_file("boards.txt", two_banks)
     write_file("mixed.hex", "{records}{hex_end}")
-    expect_no_build(
-      "boards.txt --hex mixed.hex a",
+    expect_stop(
+      "build boards.txt --hex mixed.hex a -o u",
       2,
       "mixed.hex: line {line_number}: two kinds of base are mixed, types 02 and 04, where tools differ",
     )
@@ -890,30 +898,33 @@ test "the rules for pieces apply to a HEX file" with scenarios {
       "seg.hex",
       ":020000021234B6\n:0200000041427B\n:01002000439C\n:0400000312340000B3\n{hex_end}",
     )
-    expect_no_build(
-      "boards.txt --hex seg.hex c",
+    expect_stop(
+      "build boards.txt --hex seg.hex c -o u",
       1,
       "refused: board c: erasing sector 0x00012360-0x0001236f would destroy serial at 0x0001236f-0x0001236f (see seg.hex)",
     )
-    expect_no_build(
-      "boards.txt --hex seg.hex a",
+    expect_stop(
+      "build boards.txt --hex seg.hex a -o u",
       1,
       "refused: board a: 0x00012340 isn't in any sector (see seg.hex)",
     )
-    expect_no_build(
-      "boards.txt --hex fw.hex a -p tag.bin 0x08010003 a",
+    expect_stop(
+      "build boards.txt --hex fw.hex a -p tag.bin 0x08010003 a -o u",
       1,
       "refused: board a: pieces disagree about the byte at 0x08010003 (see tag.bin, fw.hex)",
     )
-    expect_no_build(
-      "boards.txt --hex fw.hex a,d",
+    expect_stop(
+      "build boards.txt --hex fw.hex a,d -o u",
       2,
       "fw.hex: no board is named \"d\": the boards are a, b, c",
     )
-    expect_no_build("boards.txt --hex gone a", 2, "gone: no such file or folder")
-    expect_no_build("boards.txt", 2, "--piece or --hex is needed (see --help)")
-    expect run_command("build boards.txt --hex fw.hex a -o ./fw.hex")
-      == stopped(2, "fw.hex: --out would overwrite this input")
+    expect_stop("build boards.txt --hex gone a -o u", 2, "gone: no such file or folder")
+    expect_stop("build boards.txt -o u", 2, "--piece or --hex is needed (see --help)")
+    expect_stop(
+      "build boards.txt --hex fw.hex a -o ./fw.hex",
+      2,
+      "fw.hex: --out would overwrite this input",
+    )
   })
 }
 
@@ -921,8 +932,8 @@ test "a refusal names a HEX file once, and only if it's involved" with scenarios
   with_tool(() => {
     write_hex("two", [(0x104, "a"), (0x106, "p")])
     write_hex("around", [(0x103, "x"), (0x108, "x")])
-    expect_no_build(
-      "boards --hex two rev-a --hex around rev-a --hex two rev-a -p app 0x104 rev-a -p app 0x104 rev-a",
+    expect_stop(
+      "build boards --hex two rev-a --hex around rev-a --hex two rev-a -p app 0x104 rev-a -p app 0x104 rev-a -o u",
       1,
       "refused: board rev-a: erasing sector 0x00000104-0x00000107 would destroy trim at 0x00000107-0x00000107 (see app, app, two)",
     )
@@ -951,8 +962,8 @@ const use_raw_binary = "--piece needs a raw binary, and this is named as another
 test "a piece with a HEX file's name is refused before it's read" with scenarios {
   with_hex_update(() => {
     name = each("fw.hex", "gone.HEX", "gone.ihex", "gone/fw.bin.iHex", ".hex")
-    expect_no_build(
-      "boards.txt -p gone 0x0800ffc0 b --piece {name} 0x0800ffc0 b",
+    expect_stop(
+      "build boards.txt -p gone 0x0800ffc0 b --piece {name} 0x0800ffc0 b -o u",
       2,
       "{name}: {use_hex}",
     )
@@ -970,7 +981,7 @@ test "a piece that's named as another format is refused before any file is read"
       ("missing.txt --piece missing.s19 0 a", "missing.s19: {use_raw_binary}"),
     )
 
-    expect_no_build(arguments, 2, message)
+    expect_stop("build {arguments} -o u", 2, message)
   })
 }
 
@@ -989,7 +1000,11 @@ test "only the end of a piece's name counts, in any case" (capitals: u8) with sc
 
       advice = if hex_endings.has(ending) { use_hex } else { use_raw_binary }
       for name in [".{word}", "fw.{word}", "gone/fw.bin.{word}"] {
-        expect_no_build("gone -p gone 0x100 rev-b -p {name} 0x100 rev-b", 2, "{name}: {advice}")
+        expect_stop(
+          "build gone -p gone 0x100 rev-b -p {name} 0x100 rev-b -o u",
+          2,
+          "{name}: {advice}",
+        )
       }
 
       for name in [word, "fw{word}", "fw.x{word}", "fw.{word}x", "fw.{word}.bin"] {
@@ -1026,7 +1041,8 @@ test "export writes each byte once, and a refusal leaves that file" with scenari
     expect read_file("a.hex") == exported
 
     write_file("today.txt", "{banked_a}protect 0x0801000f 1 trim\n{banked_others}")
-    expect run_command("export u.fwu a --boards today.txt --out a.hex") == stopped(
+    expect_stop(
+      "export u.fwu a --boards today.txt --out a.hex",
       1,
       "refused: board a: erasing sector 0x08010000-0x0801000f would destroy trim at 0x0801000f-0x0801000f (see today.txt)",
     )
@@ -1170,8 +1186,11 @@ test "a bad --pad is a mistake, even if the update would be refused" with scenar
   with_unaligned_update(() => {
     for size in [" 12", " 0", " 3K", " 8K", " 1M", " 08", " 4k", " -8", "=-x", " page", "="] {
       for file in ["u.fwu", "app.bin"] {
-        expect run_command("export {file} a --pad{size} --out u")
-          == stopped(2, "--pad: has to be a power of two from 1 to 4K (see --help)")
+        expect_stop(
+          "export {file} a --pad{size} --out u",
+          2,
+          "--pad: has to be a power of two from 1 to 4K (see --help)",
+        )
         expect read_file("u") == "old"
       }
     }
