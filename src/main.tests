@@ -457,6 +457,17 @@ fn steps_in(plan: Str, verb: Str) -> List<(Int, Int)> {
   })
 }
 
+// Writes a file for each piece, and returns the options that put it on its boards.
+fn write_pieces(pieces: [Placed], boards_of: fn(Placed) -> Text) -> Text {
+  var options = List<Text>()
+  for i, piece in pieces {
+    write_file("p{i}", piece.bytes)
+    options.push("-p p{i} {piece.address} {boards_of(piece)}")
+  }
+
+  options.join(" ")
+}
+
 test "build, plan, apply and export agree with the model" (left: Chip, right: Chip, parts: Parts)
     with scenarios {
   chips = [left, right]
@@ -466,13 +477,8 @@ test "build, plan, apply and export agree with the model" (left: Chip, right: Ch
 
   with_tool(() => {
     write_file("boards", left.board_text(:left) + right.board_text(:right))
-    var arguments = "build boards -o u"
-    for i, piece in pieces {
-      write_file("p{i}", piece.bytes)
-      arguments.add(" -p p{i} {piece.address} {piece.sides.map(side => side.name).join(",")}")
-    }
-
-    built = run_command(arguments)
+    options = write_pieces(pieces, piece => piece.sides.map(side => side.name).join(","))
+    built = run_command("build boards -o u {options}")
     if effects.size < 2 {
       expect built.exit_code == 1 and read_file("u") == "old"
       return
@@ -685,6 +691,13 @@ fn pieces_that_build(chip: Chip, parts: Parts) -> List<Placed> {
   pieces
 }
 
+// Builds u with the pieces on the board `left`. There may be none, so rev-b gets a piece too.
+fn build_left(board_text: Str, pieces: [Placed]) {
+  write_file("boards", "{boards_text}\n{board_text}")
+  options = write_pieces(pieces, _ => "left")
+  expect run_command("build boards -o u -p app 0x100 rev-b {options}") == CommandResult {}
+}
+
 test "--boards and --blank agree with the model" (
   chip: Chip,
   revision: Revision,
@@ -698,16 +711,9 @@ test "--boards and --blank agree with the model" (
   has_areas = chip.areas.size + today.areas.size > 0
 
   with_tool(() => {
-    write_file("boards", boards_text + "\n" + chip.board_text(:left, splits.0))
+    build_left(chip.board_text(:left, splits.0), pieces)
     write_file("today", chip.board_text(:right) + today.board_text(:left, splits.1))
     write_file("dump", chip.flash().map(address => old_byte(address)))
-    var arguments = "build boards -o u -p app 0x100 rev-b"
-    for i, piece in pieces {
-      write_file("p{i}", piece.bytes)
-      arguments.add(" -p p{i} {piece.address} left")
-    }
-
-    expect run_command(arguments) == CommandResult {}
     planned = run_command("plan u left --boards today")
     expect planned.exit_code == if is_accepted { 0 } else { 1 }
     expect planned.stdout == if is_accepted { run_command("plan u left").stdout } else { "" }
@@ -1239,14 +1245,7 @@ test "--pad agrees with the model, on sectors of any size" (chip: Chip, parts: P
   effect = chip.effect(pieces) else panic("these pieces were accepted")
 
   with_tool(() => {
-    write_file("boards", boards_text + "\n" + chip.board_text(:left))
-    var arguments = "build boards -o u -p app 0x100 rev-b"
-    for i, piece in pieces {
-      write_file("p{i}", piece.bytes)
-      arguments.add(" -p p{i} {piece.address} left")
-    }
-
-    expect run_command(arguments) == CommandResult {}
+    build_left(chip.board_text(:left), pieces)
     for unit in [1, 2, 4, 8, 16] {
       whole = model.padded(effect.written, unit)
       write_file("hex", "old")
