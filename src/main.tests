@@ -965,68 +965,61 @@ test "segments at one address have --piece before --hex, and share payloads" wit
 const use_hex = "--piece would flash this as text: use --hex FILE BOARDS for Intel HEX"
 const use_raw_binary = "--piece needs a raw binary, and this is named as another format"
 
-test "a piece with a HEX file's name is refused before it's read" with scenarios {
-  with_hex_update(() => {
-    name = each("fw.hex", "gone.HEX", "gone.ihex", "gone/fw.bin.iHex", ".hex")
-    expect_stop(
-      "build boards.txt -p gone 0x0800ffc0 b --piece {name} 0x0800ffc0 b -o u",
-      2,
-      "{name}: {use_hex}",
-    )
-  })
-}
-
-test "a piece that's named as another format is refused before any file is read" with scenarios {
-  with_tool(() => {
-    write_file("boards.txt", "board a\nsectors 0 2 x 64K\nsectors 0x08000000 2 x 64K\n")
-    write_file("app.ELF", "\u{7f}ELF-app")
-    write_file("fw.ihx", ":0400000041424344F2\n{hex_end}")
-    (arguments, message) = each(
-      ("boards.txt --piece app.ELF 0x08010000 a", "app.ELF: {use_raw_binary}"),
-      ("boards.txt --piece fw.ihx 0 a", "fw.ihx: {use_hex}"),
-      ("missing.txt --piece missing.s19 0 a", "missing.s19: {use_raw_binary}"),
-    )
-
-    expect_stop("build {arguments} -o u", 2, message)
-  })
-}
-
 const hex_endings: List<Text> = ["hex", "ihex", "ihx"]
 const other_endings: List<Text> = ["elf", "axf", "srec", "s19", "s28", "s37", "mot", "fwu"]
 
-// Each bit of `capitals` gives the case of one letter.
-test "only the end of a piece's name counts, in any case" (capitals: u8) with scenarios {
+const elf_text = "\u{7f}ELF-app"
+
+// Returns the ending in every mixture of small letters and capitals.
+fn spellings_of(ending: Str) -> Set<Text> {
+  if ending.is_empty() { return Set.of([""]) }
+  var spellings = Set<Text>()
+  for rest in spellings_of(ending[1..]) {
+    spellings.add(ending[..1] + rest)
+    spellings.add(ending[..1].upper_ascii() + rest)
+  }
+
+  spellings
+}
+
+test "a piece that's named as another format is refused before any file is read" with scenarios {
+  ending = each(hex_endings + other_endings)
+  (contents, advice) = if hex_endings.has(ending) {
+    (hex_end, use_hex)
+  } else {
+    (elf_text, use_raw_binary)
+  }
+
   with_tool(() => {
-    for ending in hex_endings + other_endings {
-      word = List
-        .filled_by(ending.size, i => {
-          if ((capitals >> i) & 1) == 1 { ending[i].upper_ascii() } else { ending[i] }
-        })
-        .utf8_lossy()
-
-      advice = if hex_endings.has(ending) { use_hex } else { use_raw_binary }
-      for name in [".{word}", "fw.{word}", "gone/fw.bin.{word}"] {
-        expect_stop(
-          "build gone -p gone 0x100 rev-b -p {name} 0x100 rev-b -o u",
-          2,
-          "{name}: {advice}",
-        )
-      }
-
-      for name in [word, "fw{word}", "fw.x{word}", "fw.{word}x", "fw.{word}.bin"] {
-        write_file(name, "\u{7f}ELF")
-        expect run_command("build boards -p {name} 0x100 rev-b -o built") == CommandResult {}
+    for word in spellings_of(ending) {
+      // Only the first of these files exists, and it would fit on the board.
+      write_file("fw.{word}", contents)
+      for name in ["fw.{word}", ".{word}", "gone/fw.bin.{word}"] {
+        for earlier in [
+          "boards",
+          "gone",
+          "boards -p gone 0x100 rev-b",
+          "gone -p gone 0x100 rev-b",
+        ] {
+          expect_stop("build {earlier} --piece {name} 0x100 rev-b -o u", 2, "{name}: {advice}")
+        }
       }
     }
   })
 }
 
-test "a piece with any other name is flashed as it is" with scenarios {
+test "a piece with any other name is flashed as it is, whatever it holds" with scenarios {
+  ending = each(hex_endings + other_endings)
+  contents = each(hex_end, elf_text)
+
   with_tool(() => {
-    name = each("hex", "fwhex", "fw.hex.bin", "fw.xhex")
-    write_file(name, hex_end)
-    expect run_command("build boards -p {name} 0x100 rev-b -o u") == CommandResult {}
-    expect steps_in(run_command("plan u rev-b").stdout, "write") == [(0x100, hex_end.size)]
+    for word in spellings_of(ending) {
+      for name in [word, "fw{word}", "fw.x{word}", "fw.{word}x", "fw.{word}.bin"] {
+        write_file(name, contents)
+        expect run_command("build boards -p {name} 0x100 rev-b -o u") == CommandResult {}
+        expect steps_in(run_command("plan u rev-b").stdout, "write") == [(0x100, contents.size)]
+      }
+    }
   })
 }
 
