@@ -6,7 +6,7 @@ import server/scenarios {
 }
 
 import ./model { Chip, HexFile, Parts, Placed, Revision, Side }
-import ./samples { hex_line }
+import ./samples { hex_line, segment_at }
 
 const boards_text = """
   board rev-a
@@ -846,7 +846,6 @@ test "a HEX file that mixes two kinds of base is refused" with scenarios {
 test "a HEX file may use both kinds of base, if it sets the other back to 0" with scenarios {
   with_tool(() => {
     write_file("boards.txt", two_banks)
-    write_file("app.elf.bin", "\u{7f}ELF-app")
     write_file(
       "reset.hex",
       """
@@ -860,8 +859,21 @@ test "a HEX file may use both kinds of base, if it sets the other back to 0" wit
         """,
     )
 
+    expect run_command("build boards.txt --out u.fwu --hex reset.hex a") == CommandResult {}
+    file = read_file_bytes("u.fwu") else panic("the update was saved")
+    expect update_file.decode(file).update.targets[0].segments
+      == [segment_at(0x1_0020, "LOW"), segment_at(0x0800_0000, "HIGH")]
+  })
+}
+
+test "show and plan line up large sizes, and show heads a table with no rows" with scenarios {
+  with_tool(() => {
+    write_file("boards.txt", two_banks)
+    write_file("low", "LOW")
+    write_file("high", "HIGH")
+    write_file("app", "\u{7f}ELF-app")
     expect run_command(
-      "build boards.txt --out u.fwu --hex reset.hex a --piece app.elf.bin 0x08010000 a"
+      "build boards.txt -o u.fwu -p low 0x10020 a -p high 0x08000000 a -p app 0x08010000 a"
     ) == CommandResult {}
     expect_output(
       "plan u.fwu a",
