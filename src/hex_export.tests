@@ -1,22 +1,16 @@
 import ./board { Board }
 import ./hex_file
-import ./samples { hex_line, region, segment_at }
-
-const end = ":00000001FF\n"
+import ./samples { data_at, hex_end, region, segment_at, type_04 }
 
 fn text_of(segments: [Segment]) -> Text {
   board = Board.new("all", [region(0, 1 << 16, 1 << 16)], [])
   encode(Target.new(board, segments), 1).utf8_lossy()
 }
 
-fn data_at(offset: Int, text: Str) -> Text { hex_line(0, offset, text) }
-
-fn type_04(value: u16) -> Text { hex_line(4, 0, value.be_bytes()) }
-
-test "the end record is alone if there's nothing to write" { expect text_of([]) == end }
+test "the end record is alone if there's nothing to write" { expect text_of([]) == hex_end }
 
 test "a type 04 record comes first, even for the lowest addresses" {
-  expect text_of([segment_at(0, "A")]) == ":020000040000FA\n:0100000041BE\n{end}"
+  expect text_of([segment_at(0, "A")]) == ":020000040000FA\n:0100000041BE\n{hex_end}"
 }
 
 test "records stop at a multiple of 16 or a gap, and not where segments meet or overlap" {
@@ -33,7 +27,7 @@ test "records stop at a multiple of 16 or a gap, and not where segments meet or 
       data_at(16, "0123456789abcdef"),
       data_at(32, "x"),
       data_at(34, "y"),
-      end,
+      hex_end,
     ].join("")
 }
 
@@ -51,7 +45,7 @@ test "a type 04 record comes whenever the upper bits change, up to the last addr
       data_at(0xfff0, "c"),
       type_04(0xffff),
       data_at(0xffff, "d"),
-      end,
+      hex_end,
     ].join("")
 }
 

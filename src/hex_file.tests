@@ -1,12 +1,4 @@
-import ./samples { hex_line, segment_at }
-
-const end = ":00000001FF\n"
-
-fn data_at(offset: Int, text: Str) -> Text { hex_line(0, offset, text) }
-
-fn type_02(value: u16) -> Text { hex_line(2, 0, value.be_bytes()) }
-
-fn type_04(value: u16) -> Text { hex_line(4, 0, value.be_bytes()) }
+import ./samples { data_at, hex_end, hex_line, segment_at, type_02, type_04 }
 
 fn parse_all(lines: [Str]) -> List<Segment> { parse(lines.join("")) }
 
@@ -21,7 +13,7 @@ test "the base starts at 0, and each type 02 or 04 record replaces it" {
     type_02(0),
     type_04(2),
     data_at(5, "d"),
-    end,
+    hex_end,
   ])
     == [
       segment_at(5, "a"),
@@ -40,11 +32,11 @@ test "data is refused while the other kind of base isn't 0, even if its own is" 
     type_02(1) + type_04(1) + type_02(own),
   )
 
-  expect parse_all([bases, data_at(0, "a"), end]) fails :bad_line(4, :mixed_bases)
-  expect parse_all([bases, data_at(0xffff, "ab"), end]) fails :bad_line(4, :mixed_bases)
+  expect parse_all([bases, data_at(0, "a"), hex_end]) fails :bad_line(4, :mixed_bases)
+  expect parse_all([bases, data_at(0xffff, "ab"), hex_end]) fails :bad_line(4, :mixed_bases)
 
   // The bases may be mixed where no byte goes by them.
-  expect parse_all([data_at(0, "a"), bases, data_at(0, ""), end]) == [segment_at(0, "a")]
+  expect parse_all([data_at(0, "a"), bases, data_at(0, ""), hex_end]) == [segment_at(0, "a")]
 }
 
 test "start addresses, empty data records and other records' offsets change nothing" {
@@ -63,24 +55,33 @@ test "lines end in LF or CR LF, the last needn't, and empty ones are skipped" {
 }
 
 test "records may come in any order, and may repeat a byte" {
-  expect parse_all([data_at(6, "x"), data_at(2, "cde"), data_at(0, "abc"), data_at(3, "d"), end])
-    == [segment_at(0, "abcde"), segment_at(6, "x")]
+  expect parse_all([
+    data_at(6, "x"),
+    data_at(2, "cde"),
+    data_at(0, "abc"),
+    data_at(3, "d"),
+    hex_end,
+  ]) == [segment_at(0, "abcde"), segment_at(6, "x")]
 }
 
 test "bytes run on past offset 0xffff, except under a type 02 base" {
-  expect parse_all([data_at(0xffff, "ab"), end]) == [segment_at(0xffff, "ab")]
-  expect parse_all([type_02(1), type_02(0), type_04(1), data_at(0xffff, "ab"), end])
+  expect parse_all([data_at(0xffff, "ab"), hex_end]) == [segment_at(0xffff, "ab")]
+  expect parse_all([type_02(1), type_02(0), type_04(1), data_at(0xffff, "ab"), hex_end])
     == [segment_at(0x1ffff, "ab")]
-  expect parse_all([type_02(0xffff), data_at(0xfffe, "ab"), end]) == [segment_at(0x10ffee, "ab")]
-  expect parse_all([type_04(0), type_02(each(0, 1)), data_at(0xffff, "ab"), end]) fails :bad_line(
-    3,
-    :past_last_offset,
-  )
+  expect parse_all([type_02(0xffff), data_at(0xfffe, "ab"), hex_end])
+    == [segment_at(0x10ffee, "ab")]
+  expect parse_all([
+    type_04(0),
+    type_02(each(0, 1)),
+    data_at(0xffff, "ab"),
+    hex_end,
+  ]) fails :bad_line(3, :past_last_offset)
 }
 
 test "no byte is past the last address" {
-  expect parse_all([type_04(0xffff), data_at(0xfffe, "ab"), end]) == [segment_at(0xffff_fffe, "ab")]
-  expect parse_all([type_04(0xffff), data_at(0xffff, "ab"), end]) fails :bad_line(
+  expect parse_all([type_04(0xffff), data_at(0xfffe, "ab"), hex_end])
+    == [segment_at(0xffff_fffe, "ab")]
+  expect parse_all([type_04(0xffff), data_at(0xffff, "ab"), hex_end]) fails :bad_line(
     2,
     :past_last_address,
   )
@@ -89,9 +90,9 @@ test "no byte is past the last address" {
 test "only empty lines come after the end record" {
   expect parse_all([
     data_at(0, "a"),
-    end,
+    hex_end,
     "\n",
-    each(end, ":0000000000", " ", "\u{1a}", "\r"),
+    each(hex_end, ":0000000000", " ", "\u{1a}", "\r"),
   ]) fails :bad_line(4, :after_end)
 }
 
@@ -103,13 +104,13 @@ test "the first bad line is reported, before any other mistake" {
     each(" \n", "#\n", "\r\r\n"),
     "x",
   ]) fails :bad_line(4, :bad_record(:not_a_record))
-  expect parse("\u{feff}{data_at(0, "a")}{end}") fails :bad_line(1, _)
+  expect parse("\u{feff}{data_at(0, "a")}{hex_end}") fails :bad_line(1, _)
   expect parse([':', 0xff, 0xfe]) fails :bad_line(1, _)
 }
 
 test "a file needs an end record, and some data" {
   expect parse(each("", "\n", ":0100000041BE\n")) fails :no_end
-  expect parse_all([each("", ":0000000000\n", ":020000040800F2\n"), end]) fails :no_data
+  expect parse_all([each("", ":0000000000\n", ":020000040800F2\n"), hex_end]) fails :no_data
 }
 
 test "records that disagree are refused, whatever bases they're under" {
@@ -118,7 +119,7 @@ test "records that disagree are refused, whatever bases they're under" {
     data_at(0, "x"),
     type_02(2),
     data_at(1, "bX"),
-    end,
+    hex_end,
   ]) fails :conflict(0x22)
 }
 

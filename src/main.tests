@@ -6,7 +6,7 @@ import server/scenarios {
 }
 
 import ./model { Chip, HexFile, Parts, Placed, Revision, Side }
-import ./samples { hex_line, segment_at }
+import ./samples { data_at, hex_end, segment_at, type_04 }
 
 const boards_text = """
   board rev-a
@@ -743,8 +743,6 @@ test "--boards and --blank agree with the model" (
 
 // ## Intel HEX
 
-const hex_end = ":00000001FF\n"
-
 const banked_a = "board a\nsectors 0x0800ffc0 8 x 16\nprotect 0x0800ffd4 4 calibration\n"
 const banked_others = """
   board b
@@ -778,7 +776,7 @@ fn with_hex_update(scene: fn()) {
 
 // Has a data record for each of these offsets and texts.
 fn write_hex(name: Str, records: [(Int, Str)]) {
-  write_file(name, records.map(((offset, text)) => hex_line(0, offset, text)).join("") + hex_end)
+  write_file(name, records.map(((offset, text)) => data_at(offset, text)).join("") + hex_end)
 }
 
 test "each run of a HEX file is a piece, and its gaps aren't erased" with scenarios {
@@ -813,10 +811,7 @@ test "a mistake in a HEX file stops the build, and names the file" with scenario
       ),
       ("{boot}", "it has no end record, so it may have been cut short"),
       ("{hex_end}", "it has no data"),
-      (
-        "{boot}{hex_line(0, 0xffc1, "OX")}{hex_end}",
-        "records disagree about the byte at 0x0800ffc2",
-      ),
+      ("{boot}{data_at(0xffc1, "OX")}{hex_end}", "records disagree about the byte at 0x0800ffc2"),
     )
 
     write_file("bad.hex", text)
@@ -1310,11 +1305,7 @@ test "--boards checks four billion sectors without listing them" with scenarios 
 }
 
 test "a HEX file's gaps take no memory" with scenarios {
-  text = hex_line(4, 0, [0, 0])
-    + hex_line(0, 0, "a")
-    + hex_line(4, 0, [0xff, 0xff])
-    + hex_line(0, 0xffff, "z")
-    + hex_end
+  text = type_04(0) + data_at(0, "a") + type_04(0xffff) + data_at(0xffff, "z") + hex_end
   with_memory(4096 * kib, [("in", copy text.bytes)], () => {
     write_file("boards", "board a\nsectors 0 0x1_0000_0000 x 1")
     expect run_command("build boards --hex in a -o u") == CommandResult {}

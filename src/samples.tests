@@ -38,3 +38,11 @@ pub fn hex_line(type_code: u8, offset: Int, bytes: [u8]) -> Text {
   fields.push(u8((-fields.sum(byte => Int(byte))).floor_mod(256)))
   ":{codec.hex(fields).upper_ascii()}\n"
 }
+
+pub const hex_end = ":00000001FF\n"
+
+pub fn data_at(offset: Int, text: Str) -> Text { hex_line(0, offset, text) }
+
+pub fn type_02(value: u16) -> Text { hex_line(2, 0, value.be_bytes()) }
+
+pub fn type_04(value: u16) -> Text { hex_line(4, 0, value.be_bytes()) }
