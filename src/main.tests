@@ -4,7 +4,6 @@ import tasks
 import server/scenarios {
   CommandResult, check_all_or_nothing, read_file, read_file_bytes, run_command, write_file,
 }
-
 import ./model { Chip, HexFile, Parts, Placed, Revision, Side }
 import ./samples { data_at, hex_end, segment_at, type_04 }
 
@@ -18,10 +17,10 @@ const boards_text = """
     sectors 0x900 1 x 4
   """
 
-const build_both =
+pub const build_both =
   "build boards -p app 0x10a rev-a,rev-b -p boot 0x100 rev-a -p boot 0x900 rev-b -o u"
 
-fn with_tool(scene: fn()) {
+pub fn with_tool(scene: fn()) {
   files = [("boards", boards_text), ("boot", "BOOT"), ("app", "app"), ("empty", ""), ("u", "old")]
   scenarios.run(main, autostart: false, files: files.map(x => (x.0, x.1.bytes)), scene)
 }
@@ -29,7 +28,7 @@ fn with_tool(scene: fn()) {
 fn all_files() -> Map<Text, List<u8>> { scenarios.main_host().edit_disk(disk => copy disk.files) }
 
 // Expects the command to stop with this message, to print no plan, and to change no file.
-fn expect_stop(command: Str, exit_code: u8, message: Str) {
+pub fn expect_stop(command: Str, exit_code: u8, message: Str) {
   before = all_files()
   expect run_command(command) == CommandResult { exit_code, stderr: "fwimage: {message}\n" }
   expect all_files() == before
@@ -109,108 +108,6 @@ test "an update goes through each command, and a later mistake leaves it as it w
     answer = run_command(command)
     expect answer.exit_code == exit_code and answer.stdout == "" and answer.stderr.contains(words)
     expect read_file_bytes("u.fwu") == built and read_file_bytes("a.hex") is none
-  })
-}
-
-test "build writes an update with each payload once" with scenarios {
-  with_tool(() => {
-    expect run_command(build_both) == CommandResult {}
-    file = read_file_bytes("u") else panic("the update was saved")
-    expect update_file.decode(file).tables.payloads.map(payload => payload.size()) == [4, 3]
-  })
-}
-
-test "a refusal names the board, the place and the pieces" with scenarios {
-  with_tool(() => {
-    expect_stop(
-      "build boards -p app 0x108 rev-a -p boot 0x101 rev-b,rev-a -o u",
-      1,
-      "refused: board rev-a: erasing sector 0x00000104-0x00000107 would destroy trim at 0x00000107-0x00000107 (see boot)",
-    )
-    expect_stop(
-      "build boards -p boot 0x100 rev-b -p app 0x103 rev-b -p app 0x101 rev-a -o u",
-      1,
-      "refused: board rev-b: pieces disagree about the byte at 0x00000103 (see boot, app)",
-    )
-    expect_stop(
-      "build boards -p app 0x10e rev-b -o u",
-      1,
-      "refused: board rev-b: 0x00000110 isn't in any sector (see app)",
-    )
-  })
-}
-
-test "a mistake in a piece or the board file stops the build" with scenarios {
-  with_tool(() => {
-    known = "the boards are rev-a, rev-b"
-    expect_stop(
-      "build boards -p app 0x100 rev-c -o u",
-      2,
-      "app: no board is named \"rev-c\": {known}",
-    )
-    expect_stop("build boards -p app 0x100 '' -o u", 2, "app: no board is named \"\": {known}")
-    expect_stop(
-      "build empty -p app 0x100 a -o u",
-      2,
-      "app: no board is named \"a\": there are none",
-    )
-    expect_stop("build boards -p empty 0x100 rev-a -o u", 2, "empty: it's empty")
-    expect_stop("build boards -p gone 0x100 rev-a -o u", 2, "gone: no such file or folder")
-    expect_stop(
-      "build boards -p app 0100 rev-a -o u",
-      2,
-      "app: expected an address from 0 to 0xffffffff, such as 0x08000000",
-    )
-    expect_stop(
-      "build boards -p app 0xfffffffe rev-a -o u",
-      2,
-      "app: from 0xfffffffe, it runs past the last address",
-    )
-    expect_stop(
-      "build app -p app 0x100 rev-a -o u",
-      2,
-      "app: line 1: {board_file.LineProblem.unknown_line.message}",
-    )
-    expect run_command("build boards -o u").exit_code == 2
-  })
-}
-
-test "every protect line guards all of its sectors, on its own board alone" with scenarios {
-  with_tool(() => {
-    write_file(
-      "boards",
-      """
-        board a
-          protect 0x17 2 serial
-          sectors 0 6 x 4
-          protect 0x04 1 trim
-          sectors 0x18 2 x 4
-          protect 0x0f 1 trim
-        board b
-          sectors 0 8 x 4
-          protect 0x00 1 trim
-          protect 0x08 12 keys
-        """,
-    )
-
-    // Each sector shows the exit code for a piece that's written there.
-    (board, exit_codes) = each(("a", "01010110"), ("b", "10111000"))
-    found = List.filled_by(8, sector => {
-      "{run_command("build boards -p app {4 * sector} {board} -o u").exit_code}"
-    })
-
-    expect found.join("") == exit_codes
-  })
-}
-
-test "a comment that ends in a lone carriage return doesn't hide a protect line" with scenarios {
-  with_tool(() => {
-    write_file("boards", "board a\nsectors 0 4 x 4 # c\rprotect 0 1 c\n")
-    expect_stop(
-      "build boards -p app 0 a -o u",
-      2,
-      "boards: line 2: this comment has a line break that isn't LF or CR LF",
-    )
   })
 }
 
@@ -446,7 +343,7 @@ test "whatever fails, the image is the old one or the new one" with scenarios {
 }
 
 // Returns the first address and the size from each line of a plan that starts with `verb`.
-fn steps_in(plan: Str, verb: Str) -> List<(Int, Int)> {
+pub fn steps_in(plan: Str, verb: Str) -> List<(Int, Int)> {
   plan.lines().filter_map(line => {
     words = line.words().list()
     if words[0] != verb { return none }
@@ -506,8 +403,6 @@ test "build, plan, apply and export agree with the model" (left: Chip, right: Ch
 
 // Differs from every byte of the model's pieces, and from an erased byte.
 fn old_byte(address: Int) -> u8 { u8(200 + address % 50) }
-
-// ## An old update and today's board file
 
 const old_a = "board a\nsectors 0x1000 4 x 16\nprotect 0x1030 4 calibration\n"
 const old_b = "board b\nsectors 0x1000 2 x 32\n"
@@ -632,8 +527,6 @@ test "apply doesn't overwrite the --boards file" with scenarios {
   })
 }
 
-// ## Blank flash
-
 test "a protected area in either map needs --before or --blank" with scenarios {
   with_old_update(() => {
     write_file("bare.txt", "board a\nsectors 0x1000 4 x 16")
@@ -740,8 +633,6 @@ test "--boards and --blank agree with the model" (
     }
   })
 }
-
-// ## Intel HEX
 
 const banked_a = "board a\nsectors 0x0800ffc0 8 x 16\nprotect 0x0800ffd4 4 calibration\n"
 const banked_others = """
@@ -969,67 +860,6 @@ test "segments at one address have --piece before --hex, and share payloads" wit
   })
 }
 
-const use_hex = "--piece would flash this as text: use --hex FILE BOARDS for Intel HEX"
-const use_raw_binary = "--piece needs a raw binary, and this is named as another format"
-
-const hex_endings: List<Text> = ["hex", "ihex", "ihx"]
-const other_endings: List<Text> = ["elf", "axf", "srec", "s19", "s28", "s37", "mot", "fwu"]
-
-const elf_text = "\u{7f}ELF-app"
-
-// Returns the ending in every mixture of small letters and capitals.
-fn spellings_of(ending: Str) -> Set<Text> {
-  if ending.is_empty() { return Set.of([""]) }
-  var spellings = Set<Text>()
-  for rest in spellings_of(ending[1..]) {
-    spellings.add(ending[..1] + rest)
-    spellings.add(ending[..1].upper_ascii() + rest)
-  }
-
-  spellings
-}
-
-test "a piece that's named as another format is refused before any file is read" with scenarios {
-  ending = each(hex_endings + other_endings)
-  (contents, advice) = if hex_endings.has(ending) {
-    (hex_end, use_hex)
-  } else {
-    (elf_text, use_raw_binary)
-  }
-
-  with_tool(() => {
-    for word in spellings_of(ending) {
-      // Only the first of these files exists, and it would fit on the board.
-      write_file("fw.{word}", contents)
-      for name in ["fw.{word}", ".{word}", "gone/fw.bin.{word}"] {
-        for earlier in [
-          "boards",
-          "gone",
-          "boards -p gone 0x100 rev-b",
-          "gone -p gone 0x100 rev-b",
-        ] {
-          expect_stop("build {earlier} --piece {name} 0x100 rev-b -o u", 2, "{name}: {advice}")
-        }
-      }
-    }
-  })
-}
-
-test "a piece with any other name is flashed as it is, whatever it holds" with scenarios {
-  ending = each(hex_endings + other_endings)
-  contents = each(hex_end, elf_text)
-
-  with_tool(() => {
-    for word in spellings_of(ending) {
-      for name in [word, "fw{word}", "fw.x{word}", "fw.{word}x", "fw.{word}.bin"] {
-        write_file(name, contents)
-        expect run_command("build boards -p {name} 0x100 rev-b -o u") == CommandResult {}
-        expect steps_in(run_command("plan u rev-b").stdout, "write") == [(0x100, contents.size)]
-      }
-    }
-  })
-}
-
 test "export writes each byte once, and a refusal leaves that file" with scenarios {
   with_hex_update(() => {
     exported = """
@@ -1109,8 +939,6 @@ test "--hex and export agree with the model" (file: HexFile) with scenarios {
     }
   })
 }
-
-// ## Padding
 
 fn with_unaligned_update(scene: fn()) {
   with_tool(() => {
@@ -1259,8 +1087,6 @@ test "--pad agrees with the model, on sectors of any size" (chip: Chip, parts: P
     }
   })
 }
-
-// ## Memory
 
 const kib = 1 << 10
 const out_of_memory: u8 = 102
