@@ -150,120 +150,8 @@ test "a failing disk leaves the old update, unless only the last sync fails" wit
   })
 }
 
-fn expect_output(arguments: Str, lines: Str) {
+pub fn expect_output(arguments: Str, lines: Str) {
   expect run_command(arguments) == CommandResult { stdout: "{lines}\n" }
-}
-
-test "show lists the maps, the segment table and the shared payloads" with scenarios {
-  with_tool(() => {
-    expect run_command(build_both) == CommandResult {}
-    expect_output(
-      "show u",
-      """
-        BOARD  FLASH                  SECTORS  SECTOR SIZE  IMAGE OFFSET
-        rev-a  0x00000100-0x00000107        2            4  0x00000000
-        rev-a  0x00000108-0x0000010f        1            8  0x00000008
-        rev-b  0x00000100-0x0000010f        2            8  0x00000000
-        rev-b  0x00000900-0x00000903        1            4  0x00000010
-
-        BOARD  PROTECTED              BYTES  NAME
-        rev-a  0x00000107-0x00000107      1  trim
-
-        BOARD  SEGMENT                BYTES  PAYLOAD
-        rev-a  0x00000100-0x00000103      4        0
-        rev-a  0x0000010a-0x0000010c      3        1
-        rev-b  0x0000010a-0x0000010c      3        1
-        rev-b  0x00000900-0x00000903      4        0
-
-        PAYLOAD  BYTES  CRC-32
-              0      4  70784370
-              1      3  c96e70cf
-        """,
-    )
-  })
-}
-
-test "plan prints one board's erases and writes" with scenarios {
-  with_tool(() => {
-    expect run_command(build_both) == CommandResult {}
-    expect_output(
-      "plan u rev-a",
-      """
-        erase  0x00000100-0x00000103           4
-        erase  0x00000108-0x0000010f           8
-        write  0x00000100-0x00000103           4
-        write  0x0000010a-0x0000010c           3
-        keep   0x00000107-0x00000107           1  trim
-        rev-a erases 2 sectors (12 bytes) and writes 2 segments (7 bytes)
-        """,
-    )
-    expect_stop("plan u rev", 2, "u: no board is named \"rev\": the boards are rev-a, rev-b")
-  })
-}
-
-test "show and plan list every region, protected area and segment" with scenarios {
-  with_tool(() => {
-    write_file(
-      "boards",
-      """
-        board A
-          sectors 0x00 2 x 4
-          sectors 0x10 1 x 16
-          sectors 0x40 3 x 2
-          protect 0x41 3 serial
-          protect 0x04 2 trim
-        """,
-    )
-
-    expect run_command("build boards -p boot 0 A -p app 0x10 A -p app 0x1d A -o u")
-      == CommandResult {}
-    expect_output(
-      "show u",
-      """
-        BOARD  FLASH                  SECTORS  SECTOR SIZE  IMAGE OFFSET
-        A      0x00000000-0x00000007        2            4  0x00000000
-        A      0x00000010-0x0000001f        1           16  0x00000008
-        A      0x00000040-0x00000045        3            2  0x00000018
-
-        BOARD  PROTECTED              BYTES  NAME
-        A      0x00000041-0x00000043      3  serial
-        A      0x00000004-0x00000005      2  trim
-
-        BOARD  SEGMENT                BYTES  PAYLOAD
-        A      0x00000000-0x00000003      4        0
-        A      0x00000010-0x00000012      3        1
-        A      0x0000001d-0x0000001f      3        1
-
-        PAYLOAD  BYTES  CRC-32
-              0      4  70784370
-              1      3  c96e70cf
-        """,
-    )
-    expect_output(
-      "plan u A",
-      """
-        erase  0x00000000-0x00000003           4
-        erase  0x00000010-0x0000001f          16
-        write  0x00000000-0x00000003           4
-        write  0x00000010-0x00000012           3
-        write  0x0000001d-0x0000001f           3
-        keep   0x00000041-0x00000043           3  serial
-        keep   0x00000004-0x00000005           2  trim
-        A erases 2 sectors (20 bytes) and writes 3 segments (10 bytes)
-        """,
-    )
-    expect_stop("plan u a", 2, "u: no board is named \"a\": the boards are A")
-  })
-}
-
-test "a board with no pieces has nothing to do" with scenarios {
-  with_tool(() => {
-    expect run_command("build boards -p app 0x100 rev-a -o u") == CommandResult {}
-    expect_output(
-      "plan u rev-b",
-      "rev-b erases 0 sectors (0 bytes) and writes 0 segments (0 bytes)",
-    )
-  })
 }
 
 test "a file that isn't a whole update is refused" with scenarios {
@@ -283,45 +171,9 @@ test "a file that isn't a whole update is refused" with scenarios {
 }
 
 // Erased bytes are shown as underscores.
-fn picture_of(name: Str) -> Text {
+pub fn picture_of(name: Str) -> Text {
   bytes = read_file_bytes(name) else panic("the image was saved")
   bytes.map(byte => if byte == 0xff { u8('_') } else { byte }).utf8_lossy()
-}
-
-test "apply starts from blank flash, or from the image that it's given" with scenarios {
-  with_tool(() => {
-    expect run_command(build_both) == CommandResult {}
-    expect run_command("apply u rev-b -o image") == CommandResult {}
-    expect picture_of("image") == "__________app___BOOT"
-
-    write_file("dump", "0123456789abcdef")
-    expect run_command("apply u rev-a --before dump -o image") == CommandResult {}
-    expect picture_of("image") == "BOOT4567__app___"
-  })
-}
-
-test "an earlier image has to be the size of the board's flash" with scenarios {
-  with_tool(() => {
-    expect run_command(build_both) == CommandResult {}
-    write_file("dump", "x".repeat(each(0, 15, 17)))
-    expect_stop(
-      "apply u rev-a --before dump -o image",
-      2,
-      "dump: an image of rev-a has to be 16 bytes",
-    )
-    expect read_file_bytes("image") is none
-  })
-}
-
-test "an earlier image that's missing, or is given twice, isn't guessed at" with scenarios {
-  with_tool(() => {
-    expect run_command(build_both) == CommandResult {}
-    expect_stop("apply u rev-a --before dump -o image", 2, "dump: no such file or folder")
-
-    write_file("dump", "0123456789abcdef")
-    expect run_command("apply u rev-a --before boot --before dump -o image").exit_code == 2
-    expect read_file_bytes("image") is none
-  })
 }
 
 test "apply doesn't overwrite an input" with scenarios {
@@ -409,7 +261,7 @@ const old_b = "board b\nsectors 0x1000 2 x 32\n"
 const today_a = "{old_a}protect 0x101f 1 trim\n"
 const today_b = "board b\nsectors 0x1020 1 x 32\nsectors 0x1000 1 x 32\nprotect 0x1020 8 serial\n"
 
-fn with_old_update(scene: fn()) {
+pub fn with_old_update(scene: fn()) {
   with_tool(() => {
     write_file("old.txt", old_a + old_b)
     write_file("today.txt", today_a + today_b)
@@ -523,45 +375,6 @@ test "apply doesn't overwrite the --boards file" with scenarios {
       "apply old.fwu b --boards today.txt --blank --out {each("today.txt", "./today.txt")}",
       2,
       "today.txt: --out would overwrite this input",
-    )
-  })
-}
-
-test "a protected area in either map needs --before or --blank" with scenarios {
-  with_old_update(() => {
-    write_file("bare.txt", "board a\nsectors 0x1000 4 x 16")
-    calibration = "board a has calibration at 0x00001030-0x00001033"
-    (arguments, area) = each(
-      ("a", calibration),
-      ("a --boards bare.txt", calibration),
-      ("b --boards today.txt", "board b has serial at 0x00001020-0x00001027"),
-    )
-
-    expect_stop(
-      "apply old.fwu {arguments} --out image",
-      2,
-      "{area}: give --before IMAGE to keep it, or --blank to start from blank flash",
-    )
-  })
-}
-
-test "--blank works on any board, and one with no protected area doesn't need it" with scenarios {
-  with_old_update(() => {
-    arguments =
-      each("a --blank", "b --blank", "b --boards today.txt --blank", "b", "b --boards old.txt")
-    expect run_command("apply old.fwu {arguments} --out image") == CommandResult {}
-    expect picture_of("image") == "_".repeat(14) + "ABCD" + "_".repeat(46)
-  })
-}
-
-test "--before with --blank is a mistake, even if the update would be refused" with scenarios {
-  with_old_update(() => {
-    write_file("dump", "x".repeat(64))
-    arguments = each("old.fwu a", "old.fwu b", "old.fwu a --boards today.txt", "empty a")
-    expect_stop(
-      "apply {arguments} --before dump --blank -o image",
-      2,
-      "--before and --blank can't both be given",
     )
   })
 }
@@ -710,7 +523,7 @@ test "a mistake in a HEX file stops the build, and names the file" with scenario
   })
 }
 
-const two_banks = "board a\nsectors 0 2 x 64K\nsectors 0x08000000 2 x 64K\n"
+pub const two_banks = "board a\nsectors 0 2 x 64K\nsectors 0x08000000 2 x 64K\n"
 
 test "a HEX file that mixes two kinds of base is refused" with scenarios {
   with_tool(() => {
@@ -749,50 +562,6 @@ test "a HEX file may use both kinds of base, if it sets the other back to 0" wit
     file = read_file_bytes("u.fwu") else panic("the update was saved")
     expect update_file.decode(file).update.targets[0].segments
       == [segment_at(0x1_0020, "LOW"), segment_at(0x0800_0000, "HIGH")]
-  })
-}
-
-test "show and plan line up large sizes, and show heads a table with no rows" with scenarios {
-  with_tool(() => {
-    write_file("boards.txt", two_banks)
-    write_file("low", "LOW")
-    write_file("high", "HIGH")
-    write_file("app", "\u{7f}ELF-app")
-    expect run_command(
-      "build boards.txt -o u.fwu -p low 0x10020 a -p high 0x08000000 a -p app 0x08010000 a"
-    ) == CommandResult {}
-    expect_output(
-      "plan u.fwu a",
-      """
-        erase  0x00010000-0x0001ffff       65536
-        erase  0x08000000-0x0800ffff       65536
-        erase  0x08010000-0x0801ffff       65536
-        write  0x00010020-0x00010022           3
-        write  0x08000000-0x08000003           4
-        write  0x08010000-0x08010007           8
-        a erases 3 sectors (196,608 bytes) and writes 3 segments (15 bytes)
-        """,
-    )
-    expect_output(
-      "show u.fwu",
-      """
-        BOARD  FLASH                  SECTORS  SECTOR SIZE  IMAGE OFFSET
-        a      0x00000000-0x0001ffff        2        65536  0x00000000
-        a      0x08000000-0x0801ffff        2        65536  0x00020000
-
-        BOARD  PROTECTED  BYTES  NAME
-
-        BOARD  SEGMENT                BYTES  PAYLOAD
-        a      0x00010020-0x00010022      3        0
-        a      0x08000000-0x08000003      4        1
-        a      0x08010000-0x08010007      8        2
-
-        PAYLOAD  BYTES  CRC-32
-              0      3  042f3a2b
-              1      4  c79009e1
-              2      8  cd3fbf4b
-        """,
-    )
   })
 }
 
