@@ -5,7 +5,7 @@ import server/scenarios {
   CommandResult, check_all_or_nothing, read_file, read_file_bytes, run_command, write_file,
 }
 import ./model { Chip, HexFile, Parts, Placed, Revision, Side }
-import ./samples { data_at, hex_end, segment_at, type_04 }
+import ./samples { data_at, hex_end, type_04 }
 
 const boards_text = """
   board rev-a
@@ -447,8 +447,8 @@ test "--boards and --blank agree with the model" (
   })
 }
 
-const banked_a = "board a\nsectors 0x0800ffc0 8 x 16\nprotect 0x0800ffd4 4 calibration\n"
-const banked_others = """
+pub const banked_a = "board a\nsectors 0x0800ffc0 8 x 16\nprotect 0x0800ffd4 4 calibration\n"
+pub const banked_others = """
   board b
   sectors 0x0800ffc0 2 x 64
   board c
@@ -467,7 +467,7 @@ const linker_output = """
   :00000001FF
   """
 
-fn with_hex_update(scene: fn()) {
+pub fn with_hex_update(scene: fn()) {
   with_tool(() => {
     write_file("boards.txt", banked_a + banked_others)
     write_file("fw.hex", "{linker_output}\n\n".replace("\n", "\r\n"))
@@ -478,206 +478,7 @@ fn with_hex_update(scene: fn()) {
   })
 }
 
-// Has a data record for each of these offsets and texts.
-fn write_hex(name: Str, records: [(Int, Str)]) {
-  write_file(name, records.map(((offset, text)) => data_at(offset, text)).join("") + hex_end)
-}
-
-test "each run of a HEX file is a piece, and its gaps aren't erased" with scenarios {
-  with_hex_update(() => {
-    expect_output(
-      "plan u.fwu a",
-      """
-        erase  0x0800ffc0-0x0800ffcf          16
-        erase  0x0800fff0-0x0800ffff          16
-        erase  0x08010000-0x0801000f          16
-        write  0x0800ffc0-0x0800ffc3           4
-        write  0x0800fff8-0x08010005          14
-        write  0x08010004-0x08010007           4
-        keep   0x0800ffd4-0x0800ffd7           4  calibration
-        a erases 3 sectors (48 bytes) and writes 3 segments (22 bytes)
-        """,
-    )
-  })
-}
-
-test "a mistake in a HEX file stops the build, and names the file" with scenarios {
-  with_hex_update(() => {
-    boot = ":020000040800F2\n:04FFC000424F4F5409\n"
-    (text, message) = each(
-      (
-        "{boot}{hex_end}:020000040801F1\n:040000004D41494ED7\n{hex_end}",
-        "line 4: this comes after the end record, so two files may have been joined",
-      ),
-      (
-        ":020000040800F2\n:04FFC000434F4F5409\n{hex_end}",
-        "line 2: the record doesn't match its checksum",
-      ),
-      ("{boot}", "it has no end record, so it may have been cut short"),
-      ("{hex_end}", "it has no data"),
-      ("{boot}{data_at(0xffc1, "OX")}{hex_end}", "records disagree about the byte at 0x0800ffc2"),
-    )
-
-    write_file("bad.hex", text)
-    expect_stop("build boards.txt --hex fw.hex b --hex bad.hex a -o u", 2, "bad.hex: {message}")
-  })
-}
-
 pub const two_banks = "board a\nsectors 0 2 x 64K\nsectors 0x08000000 2 x 64K\n"
-
-test "a HEX file that mixes two kinds of base is refused" with scenarios {
-  with_tool(() => {
-    (records, line_number) = each(
-      (":020000021000EC\n:020000040800F2\n:0400000041424344F2\n", 3),
-      (":020000040800F2\n:0400000041424344F2\n:020000020000FC\n:00001000F0\n:02001000454663\n", 5),
-    )
-
-    write_file("boards.txt", two_banks)
-    write_file("mixed.hex", "{records}{hex_end}")
-    expect_stop(
-      "build boards.txt --hex mixed.hex a -o u",
-      2,
-      "mixed.hex: line {line_number}: two kinds of base are mixed, types 02 and 04, where tools differ",
-    )
-  })
-}
-
-test "a HEX file may use both kinds of base, if it sets the other back to 0" with scenarios {
-  with_tool(() => {
-    write_file("boards.txt", two_banks)
-    write_file(
-      "reset.hex",
-      """
-        :020000021000EC
-        :030020004C4F57EB
-        :020000040800F2
-        :020000020000FC
-        :020000040800F2
-        :0400000048494748DC
-        :00000001FF
-        """,
-    )
-
-    expect run_command("build boards.txt --out u.fwu --hex reset.hex a") == CommandResult {}
-    file = read_file_bytes("u.fwu") else panic("the update was saved")
-    expect update_file.decode(file).update.targets[0].segments
-      == [segment_at(0x1_0020, "LOW"), segment_at(0x0800_0000, "HIGH")]
-  })
-}
-
-test "the rules for pieces apply to a HEX file" with scenarios {
-  with_hex_update(() => {
-    write_file(
-      "seg.hex",
-      ":020000021234B6\n:0200000041427B\n:01002000439C\n:0400000312340000B3\n{hex_end}",
-    )
-    expect_stop(
-      "build boards.txt --hex seg.hex c -o u",
-      1,
-      "refused: board c: erasing sector 0x00012360-0x0001236f would destroy serial at 0x0001236f-0x0001236f (see seg.hex)",
-    )
-    expect_stop(
-      "build boards.txt --hex seg.hex a -o u",
-      1,
-      "refused: board a: 0x00012340 isn't in any sector (see seg.hex)",
-    )
-    expect_stop(
-      "build boards.txt --hex fw.hex a -p tag.bin 0x08010003 a -o u",
-      1,
-      "refused: board a: pieces disagree about the byte at 0x08010003 (see tag.bin, fw.hex)",
-    )
-    expect_stop(
-      "build boards.txt --hex fw.hex a,d -o u",
-      2,
-      "fw.hex: no board is named \"d\": the boards are a, b, c",
-    )
-    expect_stop("build boards.txt --hex gone a -o u", 2, "gone: no such file or folder")
-    expect_stop("build boards.txt -o u", 2, "--piece or --hex is needed (see --help)")
-    expect_stop(
-      "build boards.txt --hex fw.hex a -o ./fw.hex",
-      2,
-      "fw.hex: --out would overwrite this input",
-    )
-  })
-}
-
-test "a refusal names a HEX file once, and only if it's involved" with scenarios {
-  with_tool(() => {
-    write_hex("two", [(0x104, "a"), (0x106, "p")])
-    write_hex("around", [(0x103, "x"), (0x108, "x")])
-    expect_stop(
-      "build boards --hex two rev-a --hex around rev-a --hex two rev-a -p app 0x104 rev-a -p app 0x104 rev-a -o u",
-      1,
-      "refused: board rev-a: erasing sector 0x00000104-0x00000107 would destroy trim at 0x00000107-0x00000107 (see app, app, two)",
-    )
-  })
-}
-
-test "segments at one address have --piece before --hex, and share payloads" with scenarios {
-  with_tool(() => {
-    write_hex("long", [(0x100, "apple"), (0x10a, "app")])
-    write_hex("short", [(0x100, "ap")])
-    write_file("a", "a")
-    expect run_command(
-      "build boards --hex long rev-b -p app 0x100 rev-b --hex short rev-b -p a 0x100 rev-b -o u"
-    ) == CommandResult {}
-    expect steps_in(run_command("plan u rev-b").stdout, "write")
-      == [(0x100, 3), (0x100, 1), (0x100, 5), (0x100, 2), (0x10a, 3)]
-
-    file = read_file_bytes("u") else panic("the update was saved")
-    expect update_file.decode(file).tables.payloads.size == 4
-  })
-}
-
-test "export writes each byte once, and a refusal leaves that file" with scenarios {
-  with_hex_update(() => {
-    exported = """
-      :020000040800F2
-      :04FFC0000010FFFF2F
-      :08FFF8004142434445464748DD
-      :020000040801F1
-      :08000000494A4B4C4D4E6F7054
-      :00000001FF
-
-      """
-
-    expect run_command("export u.fwu a --out a.hex {each("", "--boards boards.txt")}")
-      == CommandResult {}
-    expect read_file("a.hex") == exported
-
-    write_file("today.txt", "{banked_a}protect 0x0801000f 1 trim\n{banked_others}")
-    expect_stop(
-      "export u.fwu a --boards today.txt --out a.hex",
-      1,
-      "refused: board a: erasing sector 0x08010000-0x0801000f would destroy trim at 0x0801000f-0x0801000f (see today.txt)",
-    )
-    expect read_file("a.hex") == exported
-
-    expect run_command("export u.fwu c --out c.hex") == CommandResult {}
-    expect read_file("c.hex") == hex_end
-  })
-}
-
-test "export stops for a mistake as apply does" with scenarios {
-  with_old_update(() => {
-    input = each("old.fwu", "today.txt")
-    expect_stop(
-      "export old.fwu b --boards today.txt -o ./{input}",
-      2,
-      "{input}: --out would overwrite this input",
-    )
-    expect_stop(
-      "export old.fwu c -o image",
-      2,
-      "old.fwu: no board is named \"c\": the boards are a, b",
-    )
-    expect_stop("export old.fwu a -o gone/image", 3, "gone/image: no such file or folder")
-    for options in ["", "-o image --blank", "-o image --before app.bin"] {
-      expect run_command("export old.fwu a {options}").exit_code == 2
-        and read_file("image") == "old"
-    }
-  })
-}
 
 test "whatever fails, the exported file is the old one or the new one" with scenarios {
   with_old_update(() => check_all_or_nothing("export old.fwu a -o image"))
@@ -706,133 +507,6 @@ test "--hex and export agree with the model" (file: HexFile) with scenarios {
         }
       }
     }
-  })
-}
-
-fn with_unaligned_update(scene: fn()) {
-  with_tool(() => {
-    sectors = "sectors 0x0800ff00 4 x 256\n"
-    write_file("boards.txt", "board a\n{sectors}board b\n{sectors}")
-    write_file("boot.bin", "BOOT!")
-    write_file("tag.bin", "v2")
-    write_file("app.bin", "MAIN")
-    expect run_command(
-      "build boards.txt --out u.fwu --piece boot.bin 0x0800ffe3 a --piece tag.bin 0x0800fff9 a --piece app.bin 0x0800fffd a"
-    ) == CommandResult {}
-    scene()
-  })
-}
-
-test "--pad writes whole units, which read back with the same sectors to erase" with scenarios {
-  with_unaligned_update(() => {
-    expect run_command("export u.fwu a --pad 8 --out eight.hex") == CommandResult {}
-    expect read_file("eight.hex") == """
-      :020000040800F2
-      :08FFE000FFFFFF424F4F5421C7
-      :08FFF800FF7632FFFF4D414985
-      :020000040801F1
-      :080000004EFFFFFFFFFFFFFFB1
-      :00000001FF
-
-      """
-
-    expect run_command("export u.fwu a --pad 0x20 --boards boards.txt --out wide.hex")
-      == CommandResult {}
-    expect read_file("wide.hex") == """
-      :020000040800F2
-      :10FFE000FFFFFF424F4F5421FFFFFFFFFFFFFFFFC7
-      :10FFF000FFFFFFFFFFFFFFFFFF7632FFFF4D41498D
-      :020000040801F1
-      :100000004EFFFFFFFFFFFFFFFFFFFFFFFFFFFFFFB1
-      :10001000FFFFFFFFFFFFFFFFFFFFFFFFFFFFFFFFF0
-      :00000001FF
-
-      """
-
-    expect run_command("build boards.txt --out v.fwu --hex eight.hex a --hex wide.hex b")
-      == CommandResult {}
-    expect_output(
-      "plan v.fwu a",
-      """
-        erase  0x0800ff00-0x0800ffff         256
-        erase  0x08010000-0x080100ff         256
-        write  0x0800ffe0-0x0800ffe7           8
-        write  0x0800fff8-0x08010007          16
-        a erases 2 sectors (512 bytes) and writes 2 segments (24 bytes)
-        """,
-    )
-    expect_output(
-      "plan v.fwu b",
-      """
-        erase  0x0800ff00-0x0800ffff         256
-        erase  0x08010000-0x080100ff         256
-        write  0x0800ffe0-0x0801001f          64
-        b erases 2 sectors (512 bytes) and writes 1 segment (64 bytes)
-        """,
-    )
-  })
-}
-
-test "--pad 1 adds nothing, and no size does on a board with nothing to write" with scenarios {
-  with_unaligned_update(() => {
-    expect run_command("export u.fwu a -o plain") == CommandResult {}
-    expect run_command("export u.fwu a --pad 1 -o one") == CommandResult {}
-    expect read_file("one") == read_file("plain")
-
-    size = each("1", "2", "1K", "0x2K", "4K", "4_096")
-    expect run_command("export u.fwu b --pad {size} -o b.hex") == CommandResult {}
-    expect read_file("b.hex") == hex_end
-  })
-}
-
-test "a bad --pad is a mistake, even if the update would be refused" with scenarios {
-  with_unaligned_update(() => {
-    for size in [" 12", " 0", " 3K", " 8K", " 1M", " 08", " 4k", " -8", "=-x", " page", "="] {
-      for file in ["u.fwu", "app.bin"] {
-        expect_stop(
-          "export {file} a --pad{size} --out u",
-          2,
-          "--pad: has to be a power of two from 1 to 4K (see --help)",
-        )
-        expect read_file("u") == "old"
-      }
-    }
-
-    // As after any option, a separate word that looks like an option isn't taken for the value.
-    forgotten = run_command("export u.fwu a --pad {each("", "-x")} --out u")
-    expect forgotten.exit_code == 2 and forgotten.stderr.contains("--pad needs a value")
-  })
-}
-
-test "only export takes --pad, and only once" with scenarios {
-  with_unaligned_update(() => {
-    command = each(
-      "export u.fwu a --pad 8 -o u",
-      "build boards.txt -p app.bin 0x0800ff00 a -o u",
-      "show u.fwu",
-      "plan u.fwu a",
-      "apply u.fwu a -o u",
-    )
-    answer = run_command("{command} --pad 8")
-    expect answer.exit_code == 2 and answer.stdout == "" and answer.stderr.contains("--pad")
-    expect read_file("u") == "old"
-  })
-}
-
-test "padding outside the plan is refused, after the check against --boards" with scenarios {
-  with_old_update(() => {
-    // The calibration, and then the serial number, is in the unit's last sector.
-    for arguments in ["a", "b --boards today.txt"] {
-      expect_stop(
-        "export old.fwu {arguments} --pad 64 -o image",
-        1,
-        "refused: board {arguments[..1]}: padding to 64 bytes would write 0x00001020, which isn't in a sector that the update erases",
-      )
-    }
-
-    expect run_command("export old.fwu a --boards today.txt --pad 64 -o image")
-      == run_command("plan old.fwu a --boards today.txt")
-    expect run_command("export old.fwu a --pad 32 -o image") == CommandResult {}
   })
 }
 
