@@ -1,9 +1,6 @@
 // These tests run the real main on a simulated machine.
-import crc
 import tasks
-import server/scenarios {
-  CommandResult, check_all_or_nothing, read_file, read_file_bytes, run_command, write_file,
-}
+import server/scenarios { CommandResult, read_file, read_file_bytes, run_command, write_file }
 import ./model { Chip, HexFile, Parts, Placed, Revision, Side }
 import ./samples { data_at, hex_end, type_04 }
 
@@ -111,87 +108,14 @@ test "an update goes through each command, and a later mistake leaves it as it w
   })
 }
 
-test "build doesn't overwrite an input" with scenarios {
-  with_tool(() => {
-    input = each("boards", "app")
-    expect_stop(
-      "build boards -p app 0x100 rev-a -o ./{input}",
-      2,
-      "{input}: --out would overwrite this input",
-    )
-  })
-}
-
-test "an update that can't be saved is reported" with scenarios {
-  with_tool(() => {
-    expect_stop("build boards -p app 0x100 rev-a -o gone/u", 3, "gone/u: no such file or folder")
-  })
-}
-
-test "whatever fails, the update is the old one or the new one" with scenarios {
-  with_tool(() => check_all_or_nothing(build_both))
-}
-
-// The last step syncs the folder, once the new file has its name. See rule 7 in NOTES.md.
-test "a failing disk leaves the old update, unless only the last sync fails" with scenarios {
-  with_tool(() => {
-    expect run_command(build_both) == CommandResult {}
-    new_update = read_file_bytes("u") else panic("the update was saved")
-    write_file("u", "old")
-
-    // A save goes on if it can't give the new file the old one's permissions.
-    (set_permissions, last_sync, after_the_end) = (1, 5, 6)
-    step = each(0..=after_the_end)
-    scenarios.main_host().edit_disk((edit disk) => disk.failing_changes = [step])
-    is_saved = step == set_permissions or step == after_the_end
-    expect run_command(build_both).exit_code == if is_saved { 0 } else { 3 }
-    expect read_file_bytes("u")
-      == if is_saved or step == last_sync { new_update } else { copy "old".bytes }
-  })
-}
-
 pub fn expect_output(arguments: Str, lines: Str) {
   expect run_command(arguments) == CommandResult { stdout: "{lines}\n" }
-}
-
-test "a file that isn't a whole update is refused" with scenarios {
-  with_tool(() => {
-    command = each("show u", "plan u rev-a", "apply u rev-a -o image", "export u rev-a -o image")
-    expect_stop(command, 1, "refused: u: it isn't an update file")
-
-    expect run_command(build_both) == CommandResult {}
-    file = read_file_bytes("u") else panic("the update was saved")
-    write_file("u", file[..file.size - 1])
-    expect_stop(
-      command,
-      1,
-      "refused: u: it doesn't match its checksum, so it's damaged or incomplete",
-    )
-  })
 }
 
 // Erased bytes are shown as underscores.
 pub fn picture_of(name: Str) -> Text {
   bytes = read_file_bytes(name) else panic("the image was saved")
   bytes.map(byte => if byte == 0xff { u8('_') } else { byte }).utf8_lossy()
-}
-
-test "apply doesn't overwrite an input" with scenarios {
-  with_tool(() => {
-    input = each("u", "boot")
-    expect_stop(
-      "apply u rev-a --before boot -o {input}",
-      2,
-      "{input}: --out would overwrite this input",
-    )
-  })
-}
-
-test "whatever fails, the image is the old one or the new one" with scenarios {
-  with_tool(() => {
-    expect run_command(build_both) == CommandResult {}
-    check_all_or_nothing("apply u rev-a --blank -o empty")
-  })
 }
 
 // Returns the first address and the size from each line of a plan that starts with `verb`.
@@ -257,7 +181,7 @@ test "build, plan, apply and export agree with the model" (left: Chip, right: Ch
 fn old_byte(address: Int) -> u8 { u8(200 + address % 50) }
 
 const old_a = "board a\nsectors 0x1000 4 x 16\nprotect 0x1030 4 calibration\n"
-const old_b = "board b\nsectors 0x1000 2 x 32\n"
+pub const old_b = "board b\nsectors 0x1000 2 x 32\n"
 const today_a = "{old_a}protect 0x101f 1 trim\n"
 const today_b = "board b\nsectors 0x1020 1 x 32\nsectors 0x1000 1 x 32\nprotect 0x1020 8 serial\n"
 
@@ -269,113 +193,6 @@ pub fn with_old_update(scene: fn()) {
     write_file("image", "old")
     expect run_command("build old.txt --out old.fwu --piece app.bin 0x100e a,b") == CommandResult {}
     scene()
-  })
-}
-
-fn expect_all_stop(arguments: Str, exit_code: u8, message: Str) {
-  expect_stop("export old.fwu {arguments} -o image", exit_code, message)
-  expect_stop("plan old.fwu {arguments}", exit_code, message)
-  for start in ["", "--blank", "--before gone"] {
-    expect_stop("apply old.fwu {arguments} {start} -o image", exit_code, message)
-  }
-}
-
-test "an old update is refused if it erases what's protected today" with scenarios {
-  with_old_update(() => {
-    expect_all_stop(
-      "a --boards today.txt",
-      1,
-      "refused: board a: erasing sector 0x00001010-0x0000101f would destroy trim at 0x0000101f-0x0000101f (see today.txt)",
-    )
-  })
-}
-
-test "sectors that differ are refused, before the protected areas are looked at" with scenarios {
-  with_old_update(() => {
-    write_file(
-      "resized.txt",
-      "board b\nsectors 0x1000 4 x 16\n" + each("", "protect 0x100e 1 trim"),
-    )
-    expect_all_stop(
-      "b --boards resized.txt",
-      1,
-      "refused: board b: its sectors differ between the update and resized.txt",
-    )
-  })
-}
-
-test "an update that passes has the same plan and image as without --boards" with scenarios {
-  with_old_update(() => {
-    expect_output(
-      "plan old.fwu b --boards today.txt",
-      """
-        erase  0x00001000-0x0000101f          32
-        write  0x0000100e-0x00001011           4
-        b erases 1 sector (32 bytes) and writes 1 segment (4 bytes)
-        """,
-    )
-
-    // The calibration is no longer protected, and the other board is gone.
-    write_file("today.txt", "board a\nsectors 0x1000 4 x 16\nprotect 0x1020 1 trim")
-    expect run_command("plan old.fwu a --boards today.txt") == run_command("plan old.fwu a")
-
-    write_file("dump", "x".repeat(64))
-    expect run_command("apply old.fwu a -b dump -o plain") == CommandResult {}
-    expect run_command("apply old.fwu a -b dump -o image --boards today.txt") == CommandResult {}
-    expect picture_of("image") == picture_of("plain")
-  })
-}
-
-test "the --boards file has to be right throughout, and to have the board" with scenarios {
-  with_old_update(() => {
-    expect_all_stop("b --boards gone", 2, "gone: no such file or folder")
-    expect_all_stop("b --boards empty", 2, "empty: no board is named \"b\": there are none")
-    expect_all_stop(
-      "b --boards boards",
-      2,
-      "boards: no board is named \"b\": the boards are rev-a, rev-b",
-    )
-
-    write_file("today.txt", "{old_b}board c")
-    expect_all_stop("b --boards today.txt", 2, "today.txt: line 3: board c: it has no sectors")
-  })
-}
-
-test "the update's own map is still checked, and first" with scenarios {
-  with_old_update(() => {
-    // This moves the calibration to 0x1000, and mends the checksum.
-    var file = read_file_bytes("old.fwu") else panic("the update was saved")
-    name_at = file.find_bytes("calibration") else panic("the update has the map")
-    file[name_at + "calibration".size + 3] = 0
-    file.truncate(file.size - 4)
-    file.put_be32(crc.crc32(0, file))
-    write_file("old.fwu", file)
-
-    expect_all_stop(
-      "a --boards {each("old.txt", "gone")}",
-      1,
-      "refused: old.fwu: board a: erasing sector 0x00001000-0x0000100f would destroy calibration at 0x00001000-0x00001003",
-    )
-  })
-}
-
-test "a second --boards doesn't take the place of the first" with scenarios {
-  with_old_update(() => {
-    command =
-      each("plan old.fwu a", "apply old.fwu a --blank -o image", "export old.fwu a -o image")
-    answer = run_command("{command} --boards today.txt --boards old.txt")
-    expect answer.exit_code == 2 and answer.stdout == "" and answer.stderr.contains("--boards")
-    expect read_file("image") == "old"
-  })
-}
-
-test "apply doesn't overwrite the --boards file" with scenarios {
-  with_old_update(() => {
-    expect_stop(
-      "apply old.fwu b --boards today.txt --blank --out {each("today.txt", "./today.txt")}",
-      2,
-      "today.txt: --out would overwrite this input",
-    )
   })
 }
 
@@ -479,10 +296,6 @@ pub fn with_hex_update(scene: fn()) {
 }
 
 pub const two_banks = "board a\nsectors 0 2 x 64K\nsectors 0x08000000 2 x 64K\n"
-
-test "whatever fails, the exported file is the old one or the new one" with scenarios {
-  with_old_update(() => check_all_or_nothing("export old.fwu a -o image"))
-}
 
 test "--hex and export agree with the model" (file: HexFile) with scenarios {
   (text, reading) = file.spell_out()

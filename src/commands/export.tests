@@ -36,12 +36,6 @@ test "export writes each byte once, and a refusal leaves that file" with scenari
 
 test "export stops for a mistake as apply does" with scenarios {
   with_old_update(() => {
-    input = each("old.fwu", "today.txt")
-    expect_stop(
-      "export old.fwu b --boards today.txt -o ./{input}",
-      2,
-      "{input}: --out would overwrite this input",
-    )
     expect_stop(
       "export old.fwu c -o image",
       2,

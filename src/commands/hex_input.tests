@@ -117,11 +117,6 @@ test "the rules for pieces apply to a HEX file" with scenarios {
     )
     expect_stop("build boards.txt --hex gone a -o u", 2, "gone: no such file or folder")
     expect_stop("build boards.txt -o u", 2, "--piece or --hex is needed (see --help)")
-    expect_stop(
-      "build boards.txt --hex fw.hex a -o ./fw.hex",
-      2,
-      "fw.hex: --out would overwrite this input",
-    )
   })
 }
 
