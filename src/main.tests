@@ -1,10 +1,8 @@
 // These tests run the real main on a simulated machine.
 import tasks
-import server/scenarios { CommandResult, read_file, read_file_bytes, run_command, write_file }
-import ./model { Chip, HexFile, Parts, Placed, Revision, Side }
-import ./samples { data_at, hex_end, type_04 }
+import server/scenarios { CommandResult, read_file_bytes, run_command, write_file }
 
-const boards_text = """
+pub const boards_text = """
   board rev-a
     sectors 0x100 2 x 4
     sectors 0x108 1 x 8
@@ -130,56 +128,6 @@ pub fn steps_in(plan: Str, verb: Str) -> List<(Int, Int)> {
   })
 }
 
-// Writes a file for each piece, and returns the options that put it on its boards.
-fn write_pieces(pieces: [Placed], boards_of: fn(Placed) -> Text) -> Text {
-  var options = List<Text>()
-  for i, piece in pieces {
-    write_file("p{i}", piece.bytes)
-    options.push("-p p{i} {piece.address} {boards_of(piece)}")
-  }
-
-  options.join(" ")
-}
-
-test "build, plan, apply and export agree with the model" (left: Chip, right: Chip, parts: Parts)
-    with scenarios {
-  chips = [left, right]
-  pieces = parts.map(part => part.place(left, right))
-  shares = Side.all.map(side => pieces.filter(piece => piece.sides.has(side)))
-  effects = Side.all.filter_map(side => chips[Int(side)].effect(shares[Int(side)]))
-
-  with_tool(() => {
-    write_file("boards", left.board_text(:left) + right.board_text(:right))
-    options = write_pieces(pieces, piece => piece.sides.map(side => side.name).join(","))
-    built = run_command("build boards -o u {options}")
-    if effects.size < 2 {
-      expect built.exit_code == 1 and read_file("u") == "old"
-      return
-    }
-
-    expect built == CommandResult {}
-    for i, side in Side.all {
-      plan = run_command("plan u {side.name}").stdout
-      expect steps_in(plan, "erase") == effects[i].erased.map(sector => (sector[0], sector.size))
-      expect steps_in(plan, "write").sorted()
-        == shares[i].map(piece => (piece.address, piece.bytes.size)).sorted()
-      expect steps_in(plan, "keep").sorted() == chips[i].protected().sorted()
-
-      flash = chips[i].flash()
-      write_file("dump", flash.map(address => old_byte(address)))
-      expect run_command("apply u {side.name} --before dump -o image") == CommandResult {}
-      expect read_file_bytes("image")
-        == flash.map(address => effects[i].byte_at(address, old_byte(address)))
-
-      expect run_command("export u {side.name} -o hex") == CommandResult {}
-      expect read_file("hex") == model.exported(effects[i].written)
-    }
-  })
-}
-
-// Differs from every byte of the model's pieces, and from an erased byte.
-fn old_byte(address: Int) -> u8 { u8(200 + address % 50) }
-
 const old_a = "board a\nsectors 0x1000 4 x 16\nprotect 0x1030 4 calibration\n"
 pub const old_b = "board b\nsectors 0x1000 2 x 32\n"
 const today_a = "{old_a}protect 0x101f 1 trim\n"
@@ -193,74 +141,6 @@ pub fn with_old_update(scene: fn()) {
     write_file("image", "old")
     expect run_command("build old.txt --out old.fwu --piece app.bin 0x100e a,b") == CommandResult {}
     scene()
-  })
-}
-
-table Start | options: Str {
-  unsaid    | ""
-  dump      | "--before dump"
-  blank     | "--blank"
-  both      | "--before dump --blank"
-}
-
-// Returns as many of the pieces as an update could be built with.
-fn pieces_that_build(chip: Chip, parts: Parts) -> List<Placed> {
-  var pieces = List<Placed>()
-  for part in parts {
-    pieces.push(part.place(chip, chip))
-    if chip.effect(pieces) is none { _ = pieces.pop() }
-  }
-
-  pieces
-}
-
-// Builds u with the pieces on the board `left`. There may be none, so rev-b gets a piece too.
-fn build_left(board_text: Str, pieces: [Placed]) {
-  write_file("boards", "{boards_text}\n{board_text}")
-  options = write_pieces(pieces, _ => "left")
-  expect run_command("build boards -o u -p app 0x100 rev-b {options}") == CommandResult {}
-}
-
-test "--boards and --blank agree with the model" (
-  chip: Chip,
-  revision: Revision,
-  parts: Parts,
-  splits: (Bool, Bool),
-) with scenarios {
-  pieces = pieces_that_build(chip, parts)
-  effect = chip.effect(pieces) else panic("these pieces were accepted")
-  today = chip.revised(revision)
-  is_accepted = today.accepts(chip, pieces)
-  has_areas = chip.areas.size + today.areas.size > 0
-
-  with_tool(() => {
-    build_left(chip.board_text(:left, splits.0), pieces)
-    write_file("today", chip.board_text(:right) + today.board_text(:left, splits.1))
-    write_file("dump", chip.flash().map(address => old_byte(address)))
-    planned = run_command("plan u left --boards today")
-    expect planned.exit_code == if is_accepted { 0 } else { 1 }
-    expect planned.stdout == if is_accepted { run_command("plan u left").stdout } else { "" }
-
-    expect run_command("export u left --boards today -o hex").exit_code == planned.exit_code
-    expect read_file("hex") == if is_accepted { model.exported(effect.written) } else { none }
-
-    for start in Start.all {
-      exit_code: u8 = match start {
-        :both => 2
-        _ if not is_accepted => 1
-        :unsaid if has_areas => 2
-        else => 0
-      }
-
-      after = chip.flash().map(address => {
-        effect.byte_at(address, if start is :dump { old_byte(address) } else { 0xff })
-      })
-
-      write_file("image", "old")
-      expect run_command("apply u left --boards today {start.options} -o image").exit_code
-        == exit_code
-      expect read_file_bytes("image") == if exit_code == 0 { after } else { copy "old".bytes }
-    }
   })
 }
 
@@ -297,145 +177,14 @@ pub fn with_hex_update(scene: fn()) {
 
 pub const two_banks = "board a\nsectors 0 2 x 64K\nsectors 0x08000000 2 x 64K\n"
 
-test "--hex and export agree with the model" (file: HexFile) with scenarios {
-  (text, reading) = file.spell_out()
-  with_tool(() => {
-    write_file("boards", "board a\nsectors 0 0x10000 x 64K")
-    write_file("in", text)
-    built = run_command("build boards --hex in a -o u")
-    match reading {
-      :mistake(words) => {
-        expect built.exit_code == 2 and read_file("u") == "old"
-        expect built.stderr.starts_with("fwimage: in: ") and built.stderr.contains(words)
-      }
-      :written(bytes) => {
-        expect built == CommandResult {}
-        expect steps_in(run_command("plan u a").stdout, "write")
-          == model.grouped(bytes, 1 << 32).map(run => (run[0], run.size))
-        expect run_command("export u a -o out") == CommandResult {}
-        expect read_file("out") == model.exported(bytes)
-        for unit in [2, 8, 32, 256] {
-          expect run_command("export u a --pad {unit} -o out") == CommandResult {}
-          expect read_file("out") == model.exported(model.padded(bytes, unit))
-        }
-      }
-    }
-  })
-}
-
-test "--pad agrees with the model, on sectors of any size" (chip: Chip, parts: Parts)
-    with scenarios {
-  pieces = pieces_that_build(chip, parts)
-  effect = chip.effect(pieces) else panic("these pieces were accepted")
-
-  with_tool(() => {
-    build_left(chip.board_text(:left), pieces)
-    for unit in [1, 2, 4, 8, 16] {
-      whole = model.padded(effect.written, unit)
-      write_file("hex", "old")
-      answer = run_command("export u left --pad {unit} -o hex")
-      if effect.first_unerased(whole.keys()) is some(address) {
-        expect answer.exit_code == 1 and answer.stderr.contains("write 0x{address.hex(8)},")
-        expect read_file("hex") == "old"
-      } else {
-        expect answer == CommandResult {} and read_file("hex") == model.exported(whole)
-      }
-    }
-  })
-}
-
-const kib = 1 << 10
 const out_of_memory: u8 = 102
 
 // Each command that the scene runs is stopped if it holds more than `memory` bytes.
-fn with_memory(memory: Int, files: [(Text, List<u8>)], scene: fn()) {
+pub fn with_memory(memory: Int, files: [(Text, List<u8>)], scene: fn()) {
   scenarios.run(
     () => tasks.isolated(limits: tasks.Limits { memory }, main) catch _ { out_of_memory },
     autostart: false,
     files: files.map(file => (file.0[..], file.1[..])),
     scene,
   )
-}
-
-test "a file that's placed at many addresses is only held once" with scenarios {
-  with_memory(4096 * kib, [("font", List.filled(256 * kib, u8(7)))], () => {
-    write_file("boards", "board a\nsectors 0 40 x 1M")
-    pieces = List.filled_by(40, i => "-p font {i * 1024 * kib} a").join(" ")
-    expect run_command("build boards {pieces} -o u") == CommandResult {}
-  })
-}
-
-test "memory that's erased a byte at a time takes no more room than flash" with scenarios {
-  with_memory(4096 * kib, [("font", List.filled(512 * kib, u8(7)))], () => {
-    write_file("boards", "board a\nsectors 0 0x80000 x 1")
-    expect run_command("build boards -p font 0 a -o u") == CommandResult {}
-    expect run_command("show u").exit_code == 0
-    expect run_command("apply u a -o image") == CommandResult {}
-  })
-}
-
-test "--boards checks four billion sectors without listing them" with scenarios {
-  with_memory(4096 * kib, [("app", [1])], () => {
-    write_file("boards", "board a\nsectors 0 0x1_0000_0000 x 1")
-    write_file(
-      "today",
-      "board a\nsectors 1 0xffff_ffff x 1\nsectors 0 1 x 1\nprotect 1 0xffff_ffff rest",
-    )
-    expect run_command("build boards -p app 0 a -o u") == CommandResult {}
-    expect run_command("plan u a --boards today").exit_code == 0
-  })
-}
-
-test "a HEX file's gaps take no memory" with scenarios {
-  text = type_04(0) + data_at(0, "a") + type_04(0xffff) + data_at(0xffff, "z") + hex_end
-  with_memory(4096 * kib, [("in", copy text.bytes)], () => {
-    write_file("boards", "board a\nsectors 0 0x1_0000_0000 x 1")
-    expect run_command("build boards --hex in a -o u") == CommandResult {}
-    expect run_command("export u a -o out") == CommandResult {}
-    expect read_file("out") == text
-  })
-}
-
-// Ways to ask for much work with few bytes: one piece many times over, and tiny sectors.
-data Load { source: Source, copies: Copies, placing: Placing, sector_size: SectorSize }
-type Source = one_file | equal_files
-type Copies = Int where 1 <= it <= 40
-type Placing = side_by_side | on_top_of_each_other | on_a_board_each
-
-table SectorSize | bytes: Int {
-  byte           | 1
-  word           | 8
-  page           | 256
-  block          | 64 * kib
-}
-
-test "a command's memory is in proportion to the update and the image" (load: Load) with scenarios {
-  size = 64 * kib
-  (flash_size, sector_size) = (load.copies * size, load.sector_size.bytes)
-  var files = List<(Text, List<u8>)>(), boards = "", build = "build boards -o u"
-  for i in 0..load.copies {
-    boards.add("board b{i}\nsectors 0 {flash_size / sector_size} x {sector_size}\n")
-    files.push(("p{i}", List.filled(size, u8(7))))
-    file = if load.source is :one_file { 0 } else { i }
-    address = if load.placing is :on_top_of_each_other { 0 } else { i * size }
-    board = if load.placing is :on_a_board_each { i } else { 0 }
-    build.add(" -p p{file} {address} b{board}")
-  }
-
-  files.push(("boards", copy boards.bytes))
-
-  // The update holds the piece once. The limit also counts a list's spare room, which is never
-  // touched, and what every command needs to start.
-  for_update = 4 * size + 256 * kib
-  var built = List<u8>()
-  with_memory(for_update, files, () => {
-    expect run_command(build) == CommandResult {}
-    expect run_command("show u").exit_code == 0
-    built = read_file_bytes("u") else panic("the update was saved")
-  })
-
-  // The image isn't kept, since the fake disk's copy would count as the command's memory.
-  with_memory(for_update + flash_size, [("u", built)], () => {
-    expect run_command("apply u b0 -o /dev/null") == CommandResult {}
-  })
 }
