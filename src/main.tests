@@ -1,6 +1,11 @@
-// These tests run the real main on a simulated machine.
+// Runs the real main on a simulated machine. The tests in commands/ share these helpers, and have a
+// file for each subject.
 import tasks
 import server/scenarios { CommandResult, read_file_bytes, run_command, write_file }
+
+// ## Machines to start from
+
+pub const two_banks = "board a\nsectors 0 2 x 64K\nsectors 0x08000000 2 x 64K\n"
 
 pub const boards_text = """
   board rev-a
@@ -20,6 +25,69 @@ pub fn with_tool(scene: fn()) {
   scenarios.run(main, autostart: false, files: files.map(x => (x.0, x.1.bytes)), scene)
 }
 
+const old_a = "board a\nsectors 0x1000 4 x 16\nprotect 0x1030 4 calibration\n"
+pub const old_b = "board b\nsectors 0x1000 2 x 32\n"
+const today_a = "{old_a}protect 0x101f 1 trim\n"
+const today_b = "board b\nsectors 0x1020 1 x 32\nsectors 0x1000 1 x 32\nprotect 0x1020 8 serial\n"
+
+// Adds old.fwu, which was built from old.txt. today.txt protects more on each board.
+pub fn with_old_update(scene: fn()) {
+  with_tool(() => {
+    write_file("old.txt", old_a + old_b)
+    write_file("today.txt", today_a + today_b)
+    write_file("app.bin", "ABCD")
+    write_file("image", "old")
+    expect run_command("build old.txt --out old.fwu --piece app.bin 0x100e a,b") == CommandResult {}
+    scene()
+  })
+}
+
+pub const banked_a = "board a\nsectors 0x0800ffc0 8 x 16\nprotect 0x0800ffd4 4 calibration\n"
+pub const banked_others = """
+  board b
+  sectors 0x0800ffc0 2 x 64
+  board c
+  sectors 0x12340 4 x 16
+  protect 0x1236f 1 serial
+  """
+
+const linker_output = """
+  :020000040800F2
+  :08FFFC0045464748494A4B4CB9
+  :04ffc0000010ffff2f
+  :04FFF80041424344FB
+  :020000040801F1
+  :040002004B4C4D4EC8
+  :040000050800FFF9F7
+  :00000001FF
+  """
+
+// Adds u.fwu, which was built from a linker's fw.hex and a piece that overlaps it.
+pub fn with_hex_update(scene: fn()) {
+  with_tool(() => {
+    write_file("boards.txt", banked_a + banked_others)
+    write_file("fw.hex", "{linker_output}\n\n".replace("\n", "\r\n"))
+    write_file("tag.bin", "MNop")
+    expect run_command("build boards.txt --out u.fwu --hex fw.hex a,b --piece tag.bin 0x08010004 a")
+      == CommandResult {}
+    scene()
+  })
+}
+
+const out_of_memory: u8 = 102
+
+// Each command that the scene runs is stopped if it holds more than `memory` bytes.
+pub fn with_memory(memory: Int, files: [(Text, List<u8>)], scene: fn()) {
+  scenarios.run(
+    () => tasks.isolated(limits: tasks.Limits { memory }, main) catch _ { out_of_memory },
+    autostart: false,
+    files: files.map(file => (file.0[..], file.1[..])),
+    scene,
+  )
+}
+
+// ## What a command did
+
 fn all_files() -> Map<Text, List<u8>> { scenarios.main_host().edit_disk(disk => copy disk.files) }
 
 // Expects the command to stop with this message, to print no plan, and to change no file.
@@ -28,6 +96,30 @@ pub fn expect_stop(command: Str, exit_code: u8, message: Str) {
   expect run_command(command) == CommandResult { exit_code, stderr: "fwimage: {message}\n" }
   expect all_files() == before
 }
+
+pub fn expect_output(arguments: Str, lines: Str) {
+  expect run_command(arguments) == CommandResult { stdout: "{lines}\n" }
+}
+
+// Erased bytes are shown as underscores.
+pub fn picture_of(name: Str) -> Text {
+  bytes = read_file_bytes(name) else panic("the image was saved")
+  bytes.map(byte => if byte == 0xff { u8('_') } else { byte }).utf8_lossy()
+}
+
+// Returns the first address and the size from each line of a plan that starts with `verb`.
+pub fn steps_in(plan: Str, verb: Str) -> List<(Int, Int)> {
+  plan.lines().filter_map(line => {
+    words = line.words().list()
+    if words[0] != verb { return none }
+    (
+      words[1][2..10].parse_digits(16) else panic("no address"),
+      words[2].to_int() else panic("no size"),
+    )
+  })
+}
+
+// ## From start to finish
 
 test "an update goes through each command, and a later mistake leaves it as it was" with scenarios {
   with_tool(() => {
@@ -104,87 +196,4 @@ test "an update goes through each command, and a later mistake leaves it as it w
     expect answer.exit_code == exit_code and answer.stdout == "" and answer.stderr.contains(words)
     expect read_file_bytes("u.fwu") == built and read_file_bytes("a.hex") is none
   })
-}
-
-pub fn expect_output(arguments: Str, lines: Str) {
-  expect run_command(arguments) == CommandResult { stdout: "{lines}\n" }
-}
-
-// Erased bytes are shown as underscores.
-pub fn picture_of(name: Str) -> Text {
-  bytes = read_file_bytes(name) else panic("the image was saved")
-  bytes.map(byte => if byte == 0xff { u8('_') } else { byte }).utf8_lossy()
-}
-
-// Returns the first address and the size from each line of a plan that starts with `verb`.
-pub fn steps_in(plan: Str, verb: Str) -> List<(Int, Int)> {
-  plan.lines().filter_map(line => {
-    words = line.words().list()
-    if words[0] != verb { return none }
-    (
-      words[1][2..10].parse_digits(16) else panic("no address"),
-      words[2].to_int() else panic("no size"),
-    )
-  })
-}
-
-const old_a = "board a\nsectors 0x1000 4 x 16\nprotect 0x1030 4 calibration\n"
-pub const old_b = "board b\nsectors 0x1000 2 x 32\n"
-const today_a = "{old_a}protect 0x101f 1 trim\n"
-const today_b = "board b\nsectors 0x1020 1 x 32\nsectors 0x1000 1 x 32\nprotect 0x1020 8 serial\n"
-
-pub fn with_old_update(scene: fn()) {
-  with_tool(() => {
-    write_file("old.txt", old_a + old_b)
-    write_file("today.txt", today_a + today_b)
-    write_file("app.bin", "ABCD")
-    write_file("image", "old")
-    expect run_command("build old.txt --out old.fwu --piece app.bin 0x100e a,b") == CommandResult {}
-    scene()
-  })
-}
-
-pub const banked_a = "board a\nsectors 0x0800ffc0 8 x 16\nprotect 0x0800ffd4 4 calibration\n"
-pub const banked_others = """
-  board b
-  sectors 0x0800ffc0 2 x 64
-  board c
-  sectors 0x12340 4 x 16
-  protect 0x1236f 1 serial
-  """
-
-const linker_output = """
-  :020000040800F2
-  :08FFFC0045464748494A4B4CB9
-  :04ffc0000010ffff2f
-  :04FFF80041424344FB
-  :020000040801F1
-  :040002004B4C4D4EC8
-  :040000050800FFF9F7
-  :00000001FF
-  """
-
-pub fn with_hex_update(scene: fn()) {
-  with_tool(() => {
-    write_file("boards.txt", banked_a + banked_others)
-    write_file("fw.hex", "{linker_output}\n\n".replace("\n", "\r\n"))
-    write_file("tag.bin", "MNop")
-    expect run_command("build boards.txt --out u.fwu --hex fw.hex a,b --piece tag.bin 0x08010004 a")
-      == CommandResult {}
-    scene()
-  })
-}
-
-pub const two_banks = "board a\nsectors 0 2 x 64K\nsectors 0x08000000 2 x 64K\n"
-
-const out_of_memory: u8 = 102
-
-// Each command that the scene runs is stopped if it holds more than `memory` bytes.
-pub fn with_memory(memory: Int, files: [(Text, List<u8>)], scene: fn()) {
-  scenarios.run(
-    () => tasks.isolated(limits: tasks.Limits { memory }, main) catch _ { out_of_memory },
-    autostart: false,
-    files: files.map(file => (file.0[..], file.1[..])),
-    scene,
-  )
 }
