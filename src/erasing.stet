@@ -1,7 +1,7 @@
 // Works out which sectors a board has to erase before it can write some segments.
 import ./board { Board, is_all_flash }
 import ./segment { Segment, are_in_order }
-import ./span { Span }
+import ./span { Span, are_apart }
 
 pub spec fn fit_in_flash(board: Board, segments: [Segment]) -> Bool {
   every segment in segments { is_all_flash(board.regions, segment.span()) }
@@ -15,13 +15,6 @@ pub spec fn must_erase(board: Board, segments: [Segment], sector: Span) -> Bool 
 
 pub spec fn is_erased(board: Board, segments: [Segment], address: Int) -> Bool {
   any sector: Span { must_erase(board, segments, sector) and sector.has(address) }
-}
-
-// Each span ends before the next one starts, so none is repeated.
-pub spec fn are_apart(spans: [Span]) -> Bool {
-  every j in 0..spans.size {
-    every i in 0..j { spans[i].end <= spans[j].start }
-  }
 }
 
 // Returns the sectors that the segments write to, in order of address.
@@ -140,15 +133,4 @@ fn sectors_under(board: Board, span: Span) -> Span {
   }
 
   Span { start: first.start, end: last.end }
-}
-
-// Returns the spans that have a byte of `window`.
-pub fn overlapping(spans: [Span], window: Span) -> [Span] {
-  proved require are_apart(spans)
-  claim every span: Span {
-    result.has(span) == (spans.has(span) and span.overlaps(window))
-  }
-
-  rest = spans[spans.partition_point(span => span.end <= window.start)..]
-  rest[..rest.partition_point(span => span.start < window.end)]
 }

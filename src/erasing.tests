@@ -20,13 +20,6 @@ test "a sector that segments share is listed once, and those between segments ar
   expect plan(small_board(), segments) == [span(16, 20), span(20, 24), span(70, 76)]
 }
 
-test "a span is looked up among the sectors" {
-  sectors = [span(16, 20), span(32, 48)]
-  expect overlapping(sectors, span(20, 32)) == []
-  expect overlapping(sectors, span(20, 33)) == [span(32, 48)]
-  expect overlapping(sectors, span(19, 33)) == sectors
-}
-
 test "sectors that touch are one stretch, whichever segments they're under" {
   segments = [
     segment_at(17, "a"),

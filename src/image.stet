@@ -3,7 +3,7 @@
 import ./board { Board, Region }
 import ./erasing { is_erased }
 import ./segment { Segment, all_agree }
-import ./span { Span }
+import ./span { Span, overlapping }
 import ./target { Target }
 
 const erased_byte: u8 = 0xff
@@ -109,7 +109,7 @@ pub fn apply(target: Target, edit image: [u8]) {
     }
 
     end = offset + region.span.size()
-    erase(erasing.overlapping(erased, region.span), region.span, edit image[offset..end])
+    erase(overlapping(erased, region.span), region.span, edit image[offset..end])
     write(current, region.span, edit image[offset..end])
     current.retain(segment => segment.end() > region.span.end)
     offset = end

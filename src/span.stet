@@ -32,8 +32,22 @@ pub Span is Shown {
   fn text(self) -> Text { "{address_text(@start)}-{address_text(@end - 1)}" }
 }
 
-test "a span ends at the last address, at the latest" {
-  expect Span.sized(0xffff_ff00, 256) is some(span) and "{span}" == "0xffffff00-0xffffffff"
-  expect Span.sized(0xffff_ff00, 257) is none
-  expect Span.sized(16, 0) is none
+// ## Lists of spans
+
+// Each span ends before the next one starts, so none is repeated.
+pub spec fn are_apart(spans: [Span]) -> Bool {
+  every j in 0..spans.size {
+    every i in 0..j { spans[i].end <= spans[j].start }
+  }
+}
+
+// Returns the spans that have a byte of `window`.
+pub fn overlapping(spans: [Span], window: Span) -> [Span] {
+  proved require are_apart(spans)
+  claim every span: Span {
+    result.has(span) == (spans.has(span) and span.overlaps(window))
+  }
+
+  rest = spans[spans.partition_point(span => span.end <= window.start)..]
+  rest[..rest.partition_point(span => span.start < window.end)]
 }

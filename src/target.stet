@@ -1,9 +1,9 @@
 // One board's share of an update. A Target that breaks a rule can't be made, whether it comes from
 // pieces or from a file.
 import ./board { Board, Protected, first_gap }
-import ./erasing { are_apart, fit_in_flash, is_erased, must_erase }
+import ./erasing { fit_in_flash, is_erased, must_erase }
 import ./segment { Segment, all_agree, are_in_order, find_conflict }
-import ./span { Address, Span, address_text }
+import ./span { Address, Span, address_text, are_apart, overlapping }
 
 pub type Target { pub readonly board: Board, pub readonly segments: List<Segment> }
   claim are_in_order(@segments)
@@ -78,7 +78,7 @@ fn find_erased(board: Board, segments: [Segment], areas: [Protected]) -> Hazard?
 
   erased = erasing.stretches(board, segments)
   for area in areas {
-    if erasing.overlapping(erased, area.span).first() is some(stretch) {
+    if overlapping(erased, area.span).first() is some(stretch) {
       address = max(stretch.start, area.span.start)
       prove is_erased(board, segments, address)
       sector = board.sector_at(address) else panic("an erased byte is in flash")
