@@ -1,5 +1,5 @@
 // A board's memory map: where its flash sectors are, and which bytes must never be erased.
-import ./span { Address, Span, address_text }
+import ./span { Address, Span, address_text, are_apart, first_gap, is_covered }
 
 // Names are printed, and listed with commas on the command line, so they're kept plain.
 pub type Name = Text where is_name(it), "has to be letters, digits, '-', '_' and '.'"
@@ -95,7 +95,7 @@ pub fn Board.new(
     if start < regions[i - 1].span.end { fail MapMistake.sectors_overlap(start) }
   }
 
-  flash = joined(regions)
+  flash = flash_spans(regions)
   for area in protected {
     if first_gap(flash, area.span) is some(address) {
       fail MapMistake.protects_nothing(area.name, address)
@@ -105,25 +105,23 @@ pub fn Board.new(
   Board { name, regions, protected }
 }
 
-// Returns the same addresses as one-byte sectors, with regions that touch made into one. Then
-// `first_gap` is quick however many of the board's regions a span crosses.
-fn joined(regions: [Region]) -> List<Region> {
+// Returns the regions' addresses, with regions that touch made into one span. Then `first_gap` is
+// quick however many of the board's regions a span crosses.
+pub fn flash_spans(regions: [Region]) -> List<Span> {
   proved require are_ascending(regions)
-  claim are_ascending(result)
-  claim every address: Int { is_flash(result, address) == is_flash(regions, address) }
+  claim are_apart(result)
+  claim every address: Int { is_covered(result, address) == is_flash(regions, address) }
 
-  var runs = List<Region>()
+  var spans = List<Span>()
   for region in regions {
-    var start = region.span.start
-    if runs.last() is some(last) and last.span.end == start {
-      start = last.span.start
-      _ = runs.pop()
+    if edit spans.last() is some(last) and last.end == region.span.start {
+      last.end = region.span.end
+    } else {
+      spans.push(region.span)
     }
-
-    runs.push(Region { span: Span { start, end: region.span.end }, sector_size: 1 })
   }
 
-  runs
+  spans
 }
 
 // Returns the sector that holds this address, or none if the address isn't in flash.
@@ -194,19 +192,4 @@ fn region_at(regions: [Region], address: Address) -> Region? {
 
   region = try regions.get(regions.partition_point(each => each.span.end <= address))
   if region.span.has(address) { region } else { none }
-}
-
-// Returns the first address of `span` that isn't in flash.
-pub fn first_gap(regions: [Region], span: Span) -> Address? {
-  proved require are_ascending(regions)
-  claim (result is none) == is_all_flash(regions, span)
-  claim if result is some(address) { span.has(address) and not is_flash(regions, address) }
-
-  var next = span.start
-  while next < span.end {
-    region = region_at(regions, next) else return next
-    next = region.span.end
-  }
-
-  none
 }

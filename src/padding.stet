@@ -1,10 +1,9 @@
 // Pads a board's segments to whole write units, for a flash programmer that wants them whole.
-import ./board { Region, first_gap }
 import ./erasing { is_erased, must_erase }
 import ./image { is_written }
 import ./numbers
 import ./segment { Payload, Segment, all_agree, are_in_order, put }
-import ./span { Address, Span, address_count, address_text }
+import ./span { Address, Span, address_count, address_text, first_gap }
 import ./target { Target }
 
 // A unit is this many bytes, and starts at a multiple of it.
@@ -89,8 +88,7 @@ pub fn pad(target: Target, unit: UnitSize) -> List<Segment> {
 fn find_spill(target: Target, unit: UnitSize) -> Address? {
   claim (result is none) == are_units_erased(target, unit)
 
-  // The stretches stand in for regions, so that a gap in them is an address that isn't erased.
-  erased = target.erased_stretches().map(span => Region { span, sector_size: 1 })
+  erased = target.erased_stretches()
   for segment in target.segments {
     if first_gap(erased, units_under(segment, unit)) is some(address) { return address }
   }

@@ -41,6 +41,10 @@ pub spec fn are_apart(spans: [Span]) -> Bool {
   }
 }
 
+pub spec fn is_covered(spans: [Span], address: Int) -> Bool {
+  any span in spans { span.start <= address < span.end }
+}
+
 // Returns the spans that have a byte of `window`.
 pub fn overlapping(spans: [Span], window: Span) -> [Span] {
   proved require are_apart(spans)
@@ -50,4 +54,28 @@ pub fn overlapping(spans: [Span], window: Span) -> [Span] {
 
   rest = spans[spans.partition_point(span => span.end <= window.start)..]
   rest[..rest.partition_point(span => span.start < window.end)]
+}
+
+// Returns the first address of `window` that none of the spans has.
+pub fn first_gap(spans: [Span], window: Span) -> Address? {
+  proved require are_apart(spans)
+  claim (result is none) == every address in window.start..window.end { is_covered(spans, address) }
+  claim if result is some(address) { window.has(address) and not is_covered(spans, address) }
+
+  var next = window.start
+  while next < window.end {
+    found = span_at(spans, next) else return next
+    next = found.end
+  }
+
+  none
+}
+
+fn span_at(spans: [Span], address: Address) -> Span? {
+  proved require are_apart(spans)
+  claim (result is not none) == is_covered(spans, address)
+  claim if result is some(found) { spans.has(found) and found.has(address) }
+
+  span = try spans.get(spans.partition_point(each => each.end <= address))
+  if span.has(address) { span } else { none }
 }

@@ -12,3 +12,12 @@ test "a span is looked up among the sectors" {
   expect overlapping(sectors, span(20, 33)) == [span(32, 48)]
   expect overlapping(sectors, span(19, 33)) == sectors
 }
+
+test "the first gap may be below, between or above the spans, but not where two touch" {
+  spans = [span(16, 20), span(20, 24), span(32, 48)]
+  expect first_gap(spans, each(span(16, 24), span(19, 21), span(47, 48))) is none
+  expect first_gap(spans, span(15, 17)) == 15
+  expect first_gap(spans, span(17, 40)) == 24
+  expect first_gap(spans, span(32, 49)) == 48
+  expect first_gap([], span(0, 1)) == 0
+}

@@ -1,9 +1,9 @@
 // One board's share of an update. A Target that breaks a rule can't be made, whether it comes from
 // pieces or from a file.
-import ./board { Board, Protected, first_gap }
+import ./board { Board, Protected, flash_spans }
 import ./erasing { fit_in_flash, is_erased, must_erase }
 import ./segment { Segment, all_agree, are_in_order, find_conflict }
-import ./span { Address, Span, address_text, are_apart, overlapping }
+import ./span { Address, Span, address_text, are_apart, first_gap, overlapping }
 
 pub type Target { pub readonly board: Board, pub readonly segments: List<Segment> }
   claim are_in_order(@segments)
@@ -64,8 +64,9 @@ fn find_hazard(board: Board, segments: [Segment]) -> Hazard? {
   proved require are_in_order(segments)
   claim (result is none) == is_safe(board, segments)
 
+  flash = flash_spans(board.regions)
   for segment in segments {
-    if first_gap(board.regions, segment.span()) is some(address) { return :outside_flash(address) }
+    if first_gap(flash, segment.span()) is some(address) { return :outside_flash(address) }
   }
 
   if find_conflict(segments) is some(address) { return :conflict(address) }
