@@ -3,6 +3,9 @@ import ./board { Board, is_all_flash }
 import ./segment { Segment, are_in_order }
 import ./span { Span, are_apart }
 
+// What flash holds once it's erased, until it's written to.
+pub const erased_byte: u8 = 0xff
+
 pub spec fn fit_in_flash(board: Board, segments: [Segment]) -> Bool {
   every segment in segments { is_all_flash(board.regions, segment.span()) }
 }

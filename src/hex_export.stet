@@ -1,8 +1,8 @@
 // Writes a board's segments as an Intel HEX file, for a flash programmer.
 import ./hex_file { Base, are_good, base_after, describe, give, have_end }
 import ./hex_record { Record, offset_count, record_on }
-import ./padding { UnitSize, are_units_erased, put_padded }
-import ./segment { Segment, put, runs_of }
+import ./padding { UnitSize, are_units_erased, is_padded_as }
+import ./segment { Segment, is_written_as, runs_of }
 import ./span { Address }
 import ./target { Target }
 
@@ -29,7 +29,7 @@ spec fn has_whole_lines(file: [u8]) -> Bool { file.size == 0 or file[file.size -
 pub spec fn describe_padded(lines: [[u8]], segments: [Segment], unit: UnitSize) -> Bool {
   are_good(lines) and have_end(lines) and every address: Int {
     every byte: u8 {
-      give(lines, address, byte) == put_padded(segments, unit, address, byte)
+      give(lines, address, byte) == is_padded_as(segments, unit, address, byte)
     }
   }
 }
@@ -64,7 +64,9 @@ pub fn encode(target: Target, unit: UnitSize) -> List<u8> {
   var draft = Draft {}
   for i, run in runs {
     invariant every address: Int {
-      every byte: u8 { draft.gives(address, byte) == put(runs[..i], address, byte) }
+      every byte: u8 {
+        draft.gives(address, byte) == is_written_as(runs[..i], address, byte)
+      }
     }
 
     draft.add_run(run)
@@ -79,7 +81,7 @@ fn Draft.add_run(edit self, run: Segment) {
   claim @is_sound()
   claim every address: Int {
     every byte: u8 {
-      @gives(address, byte) == ((old self).gives(address, byte) or run.puts(address, byte))
+      @gives(address, byte) == ((old self).gives(address, byte) or run.writes_byte(address, byte))
     }
   }
 

@@ -2,7 +2,7 @@
 must only panic explicitly
 
 import ./hex_record { BadRecord, Kind, Record, offset_count, record_on }
-import ./segment { Payload, Segment, are_runs, find_conflict, put, runs_of }
+import ./segment { Payload, Segment, are_runs, find_conflict, is_written_as, runs_of }
 import ./span { Address, address_count, address_text }
 
 pub type Mistake = bad_line(line_number: Int, LineProblem) | no_end | no_data | conflict(Address)
@@ -94,7 +94,9 @@ pub spec fn fits(record: Record, base: Base) -> Bool {
 // The lines are a whole file, with just the segments' bytes, at the same addresses.
 pub spec fn describe(lines: [[u8]], segments: [Segment]) -> Bool {
   are_good(lines) and have_end(lines) and every address: Int {
-    every byte: u8 { give(lines, address, byte) == put(segments, address, byte) }
+    every byte: u8 {
+      give(lines, address, byte) == is_written_as(segments, address, byte)
+    }
   }
 }
 
@@ -176,7 +178,7 @@ pub fn parse(file: [u8]) -> List<Segment> {
     fail Mistake.conflict(address)
   }
 
-  prove put(segments, segments[0].address, segments[0].payload.bytes[0])
+  prove is_written_as(segments, segments[0].address, segments[0].payload.bytes[0])
   runs_of(segments)
 }
 
@@ -207,7 +209,7 @@ fn read_lines(lines: [[u8]]) -> List<Segment> {
     // This is why the segments end up with just the file's bytes.
     invariant every address: Int {
       every byte: u8 {
-        give(lines[..index], address, byte) == put(segments, address, byte)
+        give(lines[..index], address, byte) == is_written_as(segments, address, byte)
       }
     }
 

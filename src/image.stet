@@ -1,12 +1,10 @@
 // What a board's flash holds after an update. An image has the board's regions one after another,
 // without the gaps between them, which can be gigabytes wide.
 import ./board { Board, Region }
-import ./erasing { is_erased }
-import ./segment { Segment, all_agree }
+import ./erasing { erased_byte, is_erased }
+import ./segment { Segment, is_written, is_written_as }
 import ./span { Span, overlapping }
 import ./target { Target }
-
-const erased_byte: u8 = 0xff
 
 // The size of an image of these regions, and so the offset at which the next one starts.
 pub fn size_of(regions: [Region]) -> Int {
@@ -29,24 +27,14 @@ pub spec fn offset_of(regions: [Region], index: Int, address: Int) -> Int {
   exact_size_of(regions[..index]) + address - regions[index].span.start
 }
 
-pub spec fn is_written(segments: [Segment], address: Int) -> Bool {
-  any segment in segments { segment.writes(address) }
-}
-
 // Says whether the update turns the byte `before` at this address into `after`.
 pub spec fn becomes(target: Target, address: Int, before: u8, after: u8) -> Bool {
   if is_written(target.segments, address) {
-    has_written_byte(target.segments, address, after)
+    is_written_as(target.segments, address, after)
   } else if is_erased(target.board, target.segments, address) {
     after == 0xff
   } else {
     after == before
-  }
-}
-
-pub spec fn has_written_byte(segments: [Segment], address: Int, byte: u8) -> Bool {
-  every segment in segments {
-    if segment.writes(address) { byte == segment.payload.bytes[address - segment.address] }
   }
 }
 
@@ -68,6 +56,17 @@ pub fn apply(target: Target, edit image: [u8]) {
 
   spec regions = target.board.regions
   claim leaves(target, old image, image)
+
+  // `leaves` asks for some segment's byte. Where segments overlap, the image has each one's.
+  claim every i, region in regions {
+    every address in region.span.start..region.span.end {
+      every segment in target.segments {
+        if segment.writes(address) {
+          segment.writes_byte(address, image[offset_of(regions, i, address)])
+        }
+      }
+    }
+  }
 
   // Calibration comes through unchanged.
   claim every i, region in regions {
@@ -134,10 +133,12 @@ fn erase(spans: [Span], window: Span, edit bytes: [u8]) {
 
 fn write(segments: [Segment], window: Span, edit bytes: [u8]) {
   require bytes.size == window.size()
-  proved require all_agree(segments)
   claim every at in 0..bytes.size {
-    has_written_byte(segments, window.start + at, bytes[at])
-      and (is_written(segments, window.start + at) or bytes[at] == (old bytes)[at])
+    if is_written(segments, window.start + at) {
+      is_written_as(segments, window.start + at, bytes[at])
+    } else {
+      bytes[at] == (old bytes)[at]
+    }
   }
 
   for segment in segments {

@@ -1,8 +1,7 @@
 // Pads a board's segments to whole write units, for a flash programmer that wants them whole.
-import ./erasing { is_erased, must_erase }
-import ./image { is_written }
+import ./erasing { erased_byte, is_erased, must_erase }
 import ./numbers
-import ./segment { Payload, Segment, all_agree, are_in_order, put }
+import ./segment { Payload, Segment, all_agree, are_in_order, is_written, is_written_as }
 import ./span { Address, Span, address_count, address_text, first_gap }
 import ./target { Target }
 
@@ -10,8 +9,6 @@ import ./target { Target }
 pub type UnitSize = Int where 1 <= it <= 4096 and it.is_power_of_two()
 
 pub fn parse_unit(word: Str) -> UnitSize? { UnitSize.of(try numbers.parse_size(word)) }
-
-const padding_byte: u8 = 0xff
 
 // A unit reaches an address that the update doesn't erase. A programmer would erase that sector to
 // write the padding, and it may hold calibration.
@@ -33,9 +30,9 @@ pub spec fn is_in_units(segments: [Segment], unit: UnitSize, address: Int) -> Bo
   any segment in segments { shares_unit(segment, unit, address) }
 }
 
-pub spec fn put_padded(segments: [Segment], unit: UnitSize, address: Int, byte: u8) -> Bool {
+pub spec fn is_padded_as(segments: [Segment], unit: UnitSize, address: Int, byte: u8) -> Bool {
   if is_written(segments, address) {
-    put(segments, address, byte)
+    is_written_as(segments, address, byte)
   } else {
     byte == 0xff and is_in_units(segments, unit, address)
   }
@@ -55,7 +52,7 @@ pub fn pad(target: Target, unit: UnitSize) -> List<Segment> {
   claim if succeeds {
     are_in_order(result) and all_agree(result) and every address: Int {
       every byte: u8 {
-        put(result, address, byte) == put_padded(target.segments, unit, address, byte)
+        is_written_as(result, address, byte) == is_padded_as(target.segments, unit, address, byte)
       }
     }
   }
@@ -78,7 +75,7 @@ pub fn pad(target: Target, unit: UnitSize) -> List<Segment> {
   padded = fill_units(target.segments, unit)
   prove every segment in padded {
     every address in segment.address..segment.end() {
-      put_padded(target.segments, unit, address, segment.payload.bytes[address - segment.address])
+      is_padded_as(target.segments, unit, address, segment.payload.bytes[address - segment.address])
     }
   }
 
@@ -101,7 +98,7 @@ fn fill_units(segments: [Segment], unit: UnitSize) -> List<Segment> {
   claim are_in_order(result)
   claim every address: Int {
     every byte: u8 {
-      put(result, address, byte) == put_padded(segments, unit, address, byte)
+      is_written_as(result, address, byte) == is_padded_as(segments, unit, address, byte)
     }
   }
 
@@ -125,8 +122,8 @@ fn fill_units(segments: [Segment], unit: UnitSize) -> List<Segment> {
 
     invariant every address: Int {
       every byte: u8 {
-        put(padded, address, byte)
-          == (address < written_end and put_padded(segments[..i], unit, address, byte))
+        is_written_as(padded, address, byte)
+          == (address < written_end and is_padded_as(segments[..i], unit, address, byte))
       }
     }
 
@@ -156,13 +153,13 @@ fn fill_units(segments: [Segment], unit: UnitSize) -> List<Segment> {
 fn fill(edit segments: List<Segment>, start: Int, end: Int) {
   claim every address: Int {
     every byte: u8 {
-      put(segments, address, byte)
-        == (put(old segments, address, byte) or (start <= address < end and byte == 0xff))
+      is_written_as(segments, address, byte)
+        == (is_written_as(old segments, address, byte) or (start <= address < end and byte == 0xff))
     }
   }
 
   if start < end {
-    payload = Payload.of(List.filled(end - start, padding_byte))
+    payload = Payload.of(List.filled(end - start, erased_byte))
     segments.push(Segment { address: start, payload })
   }
 }

@@ -32,15 +32,32 @@ pub fn Segment.span(self) -> Span {
   Span { start: @address, end: @end() }
 }
 
-pub spec fn Segment.writes(self, address: Int) -> Bool {
-  @address <= address < @address + @payload.bytes.size
-}
-
 pub spec fn are_in_order(segments: [Segment]) -> Bool {
   every j in 0..segments.size {
     every i in 0..j { segments[i].address <= segments[j].address }
   }
 }
+
+// ## What segments write
+
+pub spec fn Segment.writes(self, address: Int) -> Bool {
+  @address <= address < @address + @payload.bytes.size
+}
+
+pub spec fn Segment.writes_byte(self, address: Int, byte: u8) -> Bool {
+  @writes(address) and @payload.bytes[address - @address] == byte
+}
+
+pub spec fn is_written(segments: [Segment], address: Int) -> Bool {
+  any segment in segments { segment.writes(address) }
+}
+
+// If the segments agree, this is true of just one byte for each address that's written.
+pub spec fn is_written_as(segments: [Segment], address: Int, byte: u8) -> Bool {
+  any segment in segments { segment.writes_byte(address, byte) }
+}
+
+// ## Overlaps
 
 pub spec fn agree_at(a: Segment, b: Segment, address: Int) -> Bool {
   if a.writes(address) and b.writes(address) {
@@ -102,14 +119,6 @@ fn first_difference(a: Segment, b: Segment) -> Address? {
 
 // ## Runs
 
-pub spec fn Segment.puts(self, address: Int, byte: u8) -> Bool {
-  @writes(address) and @payload.bytes[address - @address] == byte
-}
-
-pub spec fn put(segments: [Segment], address: Int, byte: u8) -> Bool {
-  any segment in segments { segment.puts(address, byte) }
-}
-
 // They're in order, with a gap after each.
 pub spec fn are_runs(segments: [Segment]) -> Bool {
   every j in 0..segments.size {
@@ -122,7 +131,9 @@ pub fn runs_of(segments: [Segment]) -> List<Segment> {
   proved require are_in_order(segments), all_agree(segments)
   claim are_runs(result)
   claim every address: Int {
-    every byte: u8 { put(result, address, byte) == put(segments, address, byte) }
+    every byte: u8 {
+      is_written_as(result, address, byte) == is_written_as(segments, address, byte)
+    }
   }
 
   var runs = List<Segment>(), done = 0
@@ -146,7 +157,7 @@ fn first_run(segments: [Segment]) -> (Segment, Int) {
   claim if segments.get(result.1) is some(next) { result.0.end() < next.address }
   claim every address: Int {
     every byte: u8 {
-      result.0.puts(address, byte) == put(segments[..result.1], address, byte)
+      result.0.writes_byte(address, byte) == is_written_as(segments[..result.1], address, byte)
     }
   }
 
@@ -156,7 +167,7 @@ fn first_run(segments: [Segment]) -> (Segment, Int) {
     invariant 0 <= count <= segments.size and (count == 0) == (bytes.size == 0)
     invariant every segment in segments[..count] { segment.end() <= start + bytes.size }
     invariant every address in start..start + bytes.size {
-      put(segments[..count], address, bytes[address - start])
+      is_written_as(segments[..count], address, bytes[address - start])
     }
 
     next = segments[count]
