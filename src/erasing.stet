@@ -20,6 +20,16 @@ pub spec fn is_erased(board: Board, segments: [Segment], address: Int) -> Bool {
   any sector: Span { must_erase(board, segments, sector) and sector.has(address) }
 }
 
+// The sector that holds a written byte is one that has to be erased.
+pub proof fn written_bytes_are_erased(board: Board, segments: [Segment]) {
+  require fit_in_flash(board, segments)
+  claim every segment in segments {
+    every address in segment.address..segment.end() {
+      board.sector_at(address) is some(sector) and must_erase(board, segments, sector)
+    }
+  }
+}
+
 // Returns the sectors that the segments write to, in order of address.
 pub fn plan(board: Board, segments: [Segment]) -> List<Span> {
   proved require are_in_order(segments), fit_in_flash(board, segments)

@@ -1,5 +1,5 @@
 // Pads a board's segments to whole write units, for a flash programmer that wants them whole.
-import ./erasing { erased_byte, is_erased, must_erase }
+import ./erasing { erased_byte, is_erased }
 import ./numbers
 import ./segment { Payload, Segment, all_agree, are_in_order, is_written, is_written_as }
 import ./span { Address, Span, address_count, address_text, first_gap }
@@ -60,13 +60,7 @@ pub fn pad(target: Target, unit: UnitSize) -> List<Segment> {
   claim if unit == 1 { succeeds and result == target.segments }
 
   // A written byte's own sector is erased, so units of one byte never spill.
-  prove every segment in target.segments {
-    every address in segment.address..segment.end() {
-      target.board.sector_at(address) is some(sector)
-        and must_erase(target.board, target.segments, sector)
-    }
-  }
-
+  proof erasing.written_bytes_are_erased(target.board, target.segments)
   if unit == 1 { return target.segments }
   if find_spill(target, unit) is some(address) {
     fail Spill { board: target.board.name, unit, address }

@@ -122,16 +122,8 @@ pub fn Target.erase_plan(self) -> List<Span> {
     every address in segment.address..segment.end() { result.any(sector => sector.has(address)) }
   }
 
-  sectors = erasing.plan(@board, @segments)
-
-  // The sector that holds a written byte is one that has to be erased.
-  prove every segment in @segments {
-    every address in segment.address..segment.end() {
-      @board.sector_at(address) is some(sector) and sectors.has(sector)
-    }
-  }
-
-  sectors
+  proof erasing.written_bytes_are_erased(@board, @segments)
+  erasing.plan(@board, @segments)
 }
 
 // Returns the same addresses as `erase_plan`, with neighboring sectors joined.
@@ -150,11 +142,6 @@ pub fn Target.erased_stretches(self) -> List<Span> {
     }
   }
 
-  prove every segment in @segments {
-    every address in segment.address..segment.end() {
-      @board.sector_at(address) is some(sector) and must_erase(@board, @segments, sector)
-    }
-  }
-
+  proof erasing.written_bytes_are_erased(@board, @segments)
   erasing.stretches(@board, @segments)
 }
