@@ -39,7 +39,9 @@ pub fn encode(target: Target, unit: UnitSize) -> List<u8> {
   claim if succeeds { describe_padded(result.line_list(), target.segments, unit) }
   claim if unit == 1 { succeeds and describe(result.line_list(), target.segments) }
 
-  // Whatever the rules say, the update's bytes are all there, and nothing is written over them.
+  // The update's bytes are all there, and nothing is written over them. The claims above take
+  // padding to be what `is_padded_as` says, so they'd still hold if that put 0xFF on a written
+  // byte.
   claim if succeeds {
     every segment in target.segments {
       every i, written in segment.payload.bytes {
@@ -50,7 +52,8 @@ pub fn encode(target: Target, unit: UnitSize) -> List<u8> {
     }
   }
 
-  // Whatever the rules say, every byte is in a sector of the plan, which has no calibration.
+  // Every byte is in a sector of the plan, which has no calibration. The first claim only says that
+  // a refusal follows `are_units_erased`, and this shows that the rule is enough.
   claim every address: Int {
     every byte: u8 {
       if succeeds and give(result.line_list(), address, byte) {

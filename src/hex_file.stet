@@ -157,7 +157,8 @@ pub fn parse(file: [u8]) -> List<Segment> {
     describe(lines, result) and are_runs(result) and result.size > 0
   }
 
-  // Whatever the rules say, no byte goes to one address here and to another in other tools.
+  // No byte goes to one address here and to another in other tools. The claim above only says that
+  // the lines follow the rule on mixed bases in `fits`, and this shows that the rule is enough.
   claim if succeeds { are_unambiguous(lines) }
 
   // Nothing is refused without a reason, and a bad line is the first one.

@@ -111,7 +111,9 @@ pub fn Target.erase_plan(self) -> List<Span> {
   claim every sector: Span { result.has(sector) == must_erase(@board, @segments, sector) }
   claim are_apart(result)
 
-  // Whatever the rules say, calibration is never erased, and no byte is written over old contents.
+  // Calibration is never erased, and no byte is written over old contents. The plan and the check
+  // of a Target both go by `must_erase`, so a slip there would get past the claims above, but not
+  // these.
   claim every area in @board.protected {
     every address in area.span.start..area.span.end {
       not result.any(sector => sector.has(address))
