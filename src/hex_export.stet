@@ -1,6 +1,6 @@
 // Writes a board's segments as an Intel HEX file, for a flash programmer.
-import ./hex_file { Base, are_good, base_after, describe, give, have_end }
-import ./hex_record { Record, offset_count, record_on }
+import ./hex_file { Bases, are_good, bases_after, describe, give, have_end }
+import ./hex_record { Record, offset_count }
 import ./padding { UnitSize, are_units_erased, is_padded_as }
 import ./segment { Segment, is_written_as, runs_of }
 import ./span { Address }
@@ -17,7 +17,7 @@ spec fn Draft.is_sound(self) -> Bool {
   has_whole_lines(@file)
     and are_good(lines)
     and not have_end(lines)
-    and base_after(lines) == Base { address: (@upper else 0) * 65_536 }
+    and bases_after(lines) == Bases { linear: @upper else 0 }
 }
 
 spec fn Draft.gives(self, address: Int, byte: u8) -> Bool { give(@file.line_list(), address, byte) }

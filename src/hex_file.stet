@@ -35,27 +35,38 @@ fn LineProblem.message(self) -> Str {
   }
 }
 
-// What a data record's offset is added to. `is_segmented` says that a type 02 record set it, and
-// `other` is the latest base of the other kind, which some tools add as well.
-pub data Base { address: Address = 0, is_segmented: Bool = false, other: Address = 0 }
-  where address <= 0xffff_0000
+// A file has two bases, a segment base from type 02 records and a linear one from type 04. These
+// are the values of the latest of each. A data record goes by the kind that was set last, but some
+// tools add the other as well.
+pub data Bases { segment: u16 = 0, linear: u16 = 0, latest: BaseKind = :linear }
+
+pub type BaseKind = segment | linear
 
 // ## What a file says
 
-pub spec fn base_after(lines: [[u8]]) -> Base {
-  last = lines.last() else return Base {}
-  above = base_after(lines[..lines.size - 1])
+pub spec fn bases_after(lines: [[u8]]) -> Bases {
+  last = lines.last() else return Bases {}
+  above = bases_after(lines[..lines.size - 1])
   match record_on(last) {
-    some(Record { kind: :segment_base, bytes, .. }) => Base {
-      address: (bytes[0] * 256 + bytes[1]) * 16,
-      is_segmented: true,
-      other: if above.is_segmented { above.other } else { above.address },
+    some(Record { kind: :segment_base, bytes, .. }) => Bases {
+      ..above,
+      segment: u16(bytes[0] * 256 + bytes[1]),
+      latest: :segment,
     }
-    some(Record { kind: :linear_base, bytes, .. }) => Base {
-      address: (bytes[0] * 256 + bytes[1]) * 65_536,
-      other: if above.is_segmented { above.address } else { above.other },
+    some(Record { kind: :linear_base, bytes, .. }) => Bases {
+      ..above,
+      linear: u16(bytes[0] * 256 + bytes[1]),
+      latest: :linear,
     }
     else => above
+  }
+}
+
+// What a data record's offset is added to.
+pub spec fn Bases.address(self) -> Int {
+  match @latest {
+    :segment => @segment * 16
+    :linear => @linear * 65_536
   }
 }
 
@@ -65,7 +76,7 @@ pub spec fn give(lines: [[u8]], address: Int, byte: u8) -> Bool {
   above = lines[..lines.size - 1]
   give(above, address, byte)
     or (record_on(last) is some(Record { kind: :data, offset, bytes })
-      and bytes.get(address - base_after(above).address - offset) == byte)
+      and bytes.get(address - bases_after(above).address() - offset) == byte)
 }
 
 pub spec fn have_end(lines: [[u8]]) -> Bool {
@@ -80,14 +91,16 @@ pub spec fn are_good(lines: [[u8]]) -> Bool {
     and (last == []
       or (not have_end(above)
         and record_on(last) is some(record)
-        and fits(record, base_after(above))))
+        and fits(record, bases_after(above))))
 }
 
-pub spec fn fits(record: Record, base: Base) -> Bool {
+pub spec fn fits(record: Record, bases: Bases) -> Bool {
   if record.kind is :data {
-    base.address + record.offset + record.bytes.size <= 0x1_0000_0000
-      and (not base.is_segmented or record.offset + record.bytes.size <= 0x1_0000)
-      and (record.bytes.size == 0 or base.other == 0)
+    end = record.offset + record.bytes.size
+    bases.address() + end <= 0x1_0000_0000 and match bases.latest {
+      :segment => end <= 0x1_0000 and (record.bytes.size == 0 or bases.linear == 0)
+      :linear => record.bytes.size == 0 or bases.segment == 0
+    }
   }
 }
 
@@ -119,7 +132,7 @@ spec fn summed_base_after(lines: [[u8]]) -> Int {
 pub spec fn are_unambiguous(lines: [[u8]]) -> Bool {
   every i, line in lines {
     if record_on(line) is some(Record { kind: :data, bytes, .. }) and bytes.size > 0 {
-      base_after(lines[..i]).address == summed_base_after(lines[..i])
+      bases_after(lines[..i]).address() == summed_base_after(lines[..i])
     }
   }
 }
@@ -127,13 +140,8 @@ pub spec fn are_unambiguous(lines: [[u8]]) -> Bool {
 proof fn good_lines_are_unambiguous(lines: [[u8]]) {
   require are_good(lines)
   claim are_unambiguous(lines)
-  claim summed_base_after(lines) == base_after(lines).address + base_after(lines).other
-  claim base_after(lines).address
-    == if base_after(lines).is_segmented {
-      latest_value(lines, :segment_base) * 16
-    } else {
-      latest_value(lines, :linear_base) * 65_536
-    }
+  claim bases_after(lines).segment == latest_value(lines, :segment_base)
+  claim bases_after(lines).linear == latest_value(lines, :linear_base)
 
   if lines.size > 0 { good_lines_are_unambiguous(lines[..lines.size - 1]) }
 }
@@ -179,6 +187,7 @@ pub fn parse(file: [u8]) -> List<Segment> {
     fail Mistake.conflict(address)
   }
 
+  // `runs_of` only claims to keep the bytes. Naming one of them shows that it returns some run.
   prove is_written_as(segments, segments[0].address, segments[0].payload.bytes[0])
   runs_of(segments)
 }
@@ -202,10 +211,10 @@ fn read_lines(lines: [[u8]]) -> List<Segment> {
   claim if succeeds { describe(lines, result) }
   claim if fails mistake { is_mistake_in(lines, mistake) }
 
-  var segments = List<Segment>(), base = Base {}, has_ended = false
+  var segments = List<Segment>(), bases = Bases {}, has_ended = false
   for index, line in lines {
     invariant are_good(lines[..index])
-    invariant base == base_after(lines[..index]) and has_ended == have_end(lines[..index])
+    invariant bases == bases_after(lines[..index]) and has_ended == have_end(lines[..index])
 
     // This is why the segments end up with just the file's bytes.
     invariant every address: Int {
@@ -224,13 +233,17 @@ fn read_lines(lines: [[u8]]) -> List<Segment> {
 
     match record.kind {
       :data => if not record.bytes.is_empty() {
-        segments.push(place(record, base) catch problem {
+        segments.push(place(record, bases) catch problem {
           fail Mistake.bad_line(line_number, problem)
         })
       }
       :end => has_ended = true
-      :segment_base | :linear_base =>
-        base.set(record.bytes.load_be16(0), is_segmented: record.kind is :segment_base)
+      :segment_base => bases = Bases {
+        ..bases,
+        segment: record.bytes.load_be16(0),
+        latest: :segment,
+      }
+      :linear_base => bases = Bases { ..bases, linear: record.bytes.load_be16(0), latest: :linear }
       :segment_start | :linear_start => {}
     }
   }
@@ -239,18 +252,17 @@ fn read_lines(lines: [[u8]]) -> List<Segment> {
   segments
 }
 
-fn Base.set(edit self, value: u16, is_segmented: Bool) {
-  if is_segmented != @is_segmented { @other = @address }
-  @address = Int(value) * if is_segmented { 16 } else { offset_count }
-  @is_segmented = is_segmented
-}
-
-fn place(take record: Record, base: Base) -> Segment {
+fn place(take record: Record, bases: Bases) -> Segment {
   require record.bytes.size > 0
 
-  if base.other != 0 { fail LineProblem.mixed_bases }
+  (base, other) = match bases.latest {
+    :segment => (Int(bases.segment) * 16, bases.linear)
+    :linear => (Int(bases.linear) * offset_count, bases.segment)
+  }
+
+  if other != 0 { fail LineProblem.mixed_bases }
   end = Int(record.offset) + record.bytes.size
-  if base.is_segmented and end > offset_count { fail LineProblem.past_last_offset }
-  if base.address + end > address_count { fail LineProblem.past_last_address }
-  Segment { address: base.address + record.offset, payload: Payload.of(take record.bytes) }
+  if bases.latest is :segment and end > offset_count { fail LineProblem.past_last_offset }
+  if base + end > address_count { fail LineProblem.past_last_address }
+  Segment { address: base + record.offset, payload: Payload.of(take record.bytes) }
 }
