@@ -2,24 +2,14 @@
 # Checks that the built program, $PROGRAM, takes time in proportion to its input. It runs in an empty
 # folder. Each command here needs well under a second.
 import itertools
-import os
-import resource
-import subprocess
 from pathlib import Path
+
+from helpers import run
 
 CPU_SECONDS = 5
 SECTORS = 1 << 18
 SECTOR_SIZE = 16
 HALF = SECTORS * SECTOR_SIZE // 2  # Pieces go in the first half, and the second is protected.
-
-
-def run(case, *arguments):
-    finished = subprocess.run(
-        [os.environ["PROGRAM"], *arguments],
-        stdout=subprocess.DEVNULL,
-        preexec_fn=lambda: resource.setrlimit(resource.RLIMIT_CPU, (CPU_SECONDS, CPU_SECONDS)),
-    )
-    assert finished.returncode == 0, f"{arguments[0]} failed, or ran for {CPU_SECONDS} s, with {case}"
 
 
 # A board file that a script wrote may have a line for each sector.
@@ -42,15 +32,20 @@ pieces = {"one large piece": large, "many small pieces": small, "small pieces on
 # Work that grows as the product of any two of these counts runs out of time in one of the cases.
 for case in itertools.product(sectors, protected, pieces):
     Path("boards.txt").write_text("\n".join(["board a", *sectors[case[0]], *protected[case[1]]]))
-    run(case, "build", "boards.txt", *pieces[case[2]], "--out", "update.fwu")
-    run(case, "show", "update.fwu")
-    run(case, "plan", "update.fwu", "a")
-    run(case, "apply", "update.fwu", "a", "--blank", "--out", "image")
-    run(case, "export", "update.fwu", "a", "--out", "out.hex")
-    run(case, "export", "update.fwu", "a", "--pad", str(SECTOR_SIZE), "--out", "out.hex")
 
     # Today's file has its sectors split as the update's are for plan, and the other way for apply.
     (other_split,) = (lines for name, lines in sectors.items() if name != case[0])
     Path("today.txt").write_text("\n".join(["board a", *other_split, *protected[case[1]]]))
-    run(case, "plan", "update.fwu", "a", "--boards", "boards.txt")
-    run(case, "apply", "update.fwu", "a", "--boards", "today.txt", "--blank", "--out", "image")
+
+    print("With", ", ".join(case), flush=True)  # This names the case if it fails.
+    for command in [
+        ["build", "boards.txt", *pieces[case[2]], "--out", "update.fwu"],
+        ["show", "update.fwu"],
+        ["plan", "update.fwu", "a"],
+        ["apply", "update.fwu", "a", "--blank", "--out", "image"],
+        ["export", "update.fwu", "a", "--out", "out.hex"],
+        ["export", "update.fwu", "a", "--pad", str(SECTOR_SIZE), "--out", "out.hex"],
+        ["plan", "update.fwu", "a", "--boards", "boards.txt"],
+        ["apply", "update.fwu", "a", "--boards", "today.txt", "--blank", "--out", "image"],
+    ]:
+        run(*command, cpu_seconds=CPU_SECONDS)

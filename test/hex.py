@@ -1,44 +1,19 @@
 #!/usr/bin/env python3
 # Takes 16 MiB of data through the built program, $PROGRAM, from Intel HEX and back, in shapes that
 # would show time or memory that goes by the gaps or the records' order. It runs in an empty folder.
-import os
 import random
-import resource
-import subprocess
 from pathlib import Path
+
+from helpers import hex_file, run
 
 CPU_SECONDS = 20  # Each command here needs about one.
 SIZE = 16 << 20
-END = b":00000001FF\n"
-
-
-def run(*arguments):
-    subprocess.run(
-        [os.environ["PROGRAM"], *arguments],
-        check=True,
-        preexec_fn=lambda: resource.setrlimit(resource.RLIMIT_CPU, (CPU_SECONDS, CPU_SECONDS)),
-    )
-
-
-def line(kind, offset, data):
-    fields = bytes([len(data), offset >> 8, offset & 0xFF, kind]) + data
-    return b":%s%02X\n" % (fields.hex().upper().encode(), -sum(fields) % 256)
-
-
-def hex_file(records):
-    lines, upper = [], None
-    for address, data in records:
-        if address >> 16 != upper:
-            upper = address >> 16
-            lines.append(line(4, 0, upper.to_bytes(2, "big")))
-        lines.append(line(0, address & 0xFFFF, data))
-    return b"".join(lines) + END
 
 
 def exported(file, *options):
     Path("in.hex").write_bytes(file)
-    run("build", "boards.txt", "--hex", "in.hex", "a", "--out", "update.fwu")
-    run("export", "update.fwu", "a", "--boards", "boards.txt", *options, "--out", "out.hex")
+    run("build", "boards.txt", "--hex", "in.hex", "a", "--out", "update.fwu", cpu_seconds=CPU_SECONDS)
+    run("export", "update.fwu", "a", "--boards", "boards.txt", *options, "--out", "out.hex", cpu_seconds=CPU_SECONDS)
     return Path("out.hex").read_bytes()
 
 

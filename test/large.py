@@ -1,19 +1,15 @@
 #!/usr/bin/env python3
 # Runs the built program, $PROGRAM, on a large update, and reads that update as a bootloader would,
 # from the layout in README.md and with zlib's CRC-32. It runs in an empty folder.
-import os
 import random
-import subprocess
 import zlib
 from pathlib import Path
+
+from helpers import run
 
 MIB = 1 << 20
 EXTERNAL = (1 << 32) - 128 * MIB  # This flash ends at the last address.
 BOARDS = [f"rev-{n}" for n in range(20)]
-
-
-def run(*arguments):
-    return subprocess.run([os.environ["PROGRAM"], *arguments], check=True, stdout=subprocess.PIPE).stdout
 
 
 def read_update(file):

@@ -8,6 +8,8 @@ import sys
 from dataclasses import dataclass
 from pathlib import Path
 
+from helpers import HEX_END, hex_file, hex_lines
+
 MIB = 1 << 20
 
 # A child's peak starts at its parent's size, so each command gets a small parent of its own.
@@ -26,20 +28,6 @@ def peak_of(*arguments):
         finished = subprocess.run(command, stdout=printed, stderr=subprocess.PIPE, text=True)
     assert finished.returncode == 0, finished.stderr
     return int(finished.stderr)
-
-
-def line(kind, offset, data):
-    fields = bytes([len(data), offset >> 8, offset & 0xFF, kind]) + data
-    return b":%s%02X\n" % (fields.hex().encode(), -sum(fields) % 256)
-
-
-def hex_lines(records):
-    upper = None
-    for address, data in records:
-        if address >> 16 != upper:
-            upper = address >> 16
-            yield line(4, 0, upper.to_bytes(2, "big"))
-        yield line(0, address & 0xFFFF, data)
 
 
 @dataclass
@@ -70,7 +58,7 @@ class Shape:
             for n in range(self.runs)
             for at in range(0, self.run_size, self.record_size)
         )
-        Path("in.hex").write_bytes(b"".join(hex_lines(records)) * self.repeats + line(1, 0, b""))
+        Path("in.hex").write_bytes(hex_lines(records) * self.repeats + HEX_END)
         Path("piece").write_bytes(make_bytes(self.piece_size))
         end = self.runs * step + self.copies * self.piece_size
 
@@ -87,7 +75,7 @@ class Shape:
         pieces = [word for at in addresses for word in ("--piece", "piece", str(at), listed)]
         if self.has_tails:
             tails = ((n * step + self.run_size, b"x") for n in range(self.runs))
-            Path("tails.hex").write_bytes(b"".join(hex_lines(tails)) + line(1, 0, b""))
+            Path("tails.hex").write_bytes(hex_file(tails))
             pieces += ["--hex", "tails.hex", listed]
         return ["boards.txt", "--hex", "in.hex", listed, *pieces]
 
