@@ -25,6 +25,8 @@ pub PieceOption is StandIn {
   fn stand_in(self) -> (cli.File, Text, Text) { (@file, @address, @boards) }
 
   fn from_stand_in(take words: (cli.File, Text, Text)) -> PieceOption? {
+    claim result is some(piece) and (piece.file, piece.address, piece.boards) == old words
+
     (file, address, boards) = take words
     PieceOption { file, address, boards }
   }
@@ -34,6 +36,8 @@ pub HexOption is StandIn {
   fn stand_in(self) -> (cli.File, Text) { (@file, @boards) }
 
   fn from_stand_in(take words: (cli.File, Text)) -> HexOption? {
+    claim result is some(hex) and (hex.file, hex.boards) == old words
+
     (file, boards) = take words
     HexOption { file, boards }
   }
