@@ -17,9 +17,7 @@ fn check_no_overwrite(inputs: [cli.File], out: Path) {
     every input in inputs { is_apart(input.path(), out) }
   }
 
-  for i, input in inputs {
-    invariant every earlier in inputs[..i] { is_apart(earlier.path(), out) }
-
+  for input in inputs {
     is_same = io.is_same_file(input.path(), out) catch e { fail bad_input(e.unquoted()) }
     if is_same {
       fail bad_input("{input.text()}: --out would overwrite this input")
